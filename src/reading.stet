@@ -1,0 +1,53 @@
+// What sensors report, and the thresholds that it's compared with.
+import ./verdict { Verdict }
+
+pub type Level = F64 where it.is_finite()
+
+// One tick's level from each sensor, or none where the reading was missed.
+pub type Readings = List<Level?>
+
+// A level that's held as bits, so that it can be part of a Map's key.
+pub type Threshold { bits: u64 } where F64.from_bits(bits).is_finite()
+
+pub fn Threshold.new(level: Level) -> Threshold { Threshold { bits: level.bits() } }
+pub fn Threshold.level(self) -> Level { F64.from_bits(@bits) }
+
+// The longer symbols come first, since the parser tries them in order.
+pub table Relation | symbol: Str {
+  at_most          | "<="
+  at_least         | ">="
+  below            | "<"
+  above            | ">"
+}
+
+pub data Comparison { sensor: Size, relation: Relation, threshold: Threshold }
+
+// The comparison's verdict on one tick's readings.
+pub spec fn Comparison.verdict(self, readings: [Level?]) -> Verdict {
+  if @sensor < readings.size { @judge(readings[@sensor]) } else { :unknown }
+}
+
+pub fn Comparison.judge(self, reading: Level?) -> Verdict {
+  // A comparison is unknown just when its reading is missing.
+  claim (result == :unknown) == (reading is none)
+
+  level = reading else return :unknown
+  Verdict.known(match @relation {
+    :at_most => level <= @threshold.level()
+    :at_least => level >= @threshold.level()
+    :below => level < @threshold.level()
+    :above => level > @threshold.level()
+  })
+}
+
+test "each relation, below, at and above its threshold, and with no reading" {
+  (relation, expected) = each(
+    (Relation.at_most, "true true false unknown"),
+    (Relation.at_least, "false true true unknown"),
+    (Relation.below, "true false false unknown"),
+    (Relation.above, "false false true unknown"),
+  )
+  readings: Readings = [1.0, 2.0, 3.0, none]
+  comparison = Comparison { sensor: 0, relation, threshold: Threshold(2.0) }
+  expect readings.map(reading => comparison.judge(reading).word).join(" ") == expected
+}

@@ -1,0 +1,71 @@
+// The scientists' rules as they were written, and what they mean for a full history.
+import ./reading { Comparison, Readings }
+import ./timer { Span }
+import ./verdict { Verdict, both, either }
+import ./windows
+
+// A position in a rulebook's conditions.
+pub type Id = Size
+
+pub type Condition =
+  | compare(Comparison)
+  | opposite(Id)
+  | both(Id, Id)
+  | either(Id, Id)
+  | within(Id, Span)
+  | throughout(Id, Span)
+  | ago(Id, Span)
+  | at_least(counted: Id, needed: Span, span: Span)
+  | ever_since(held: Id, anchor: Id)
+  | once_since(event: Id, anchor: Id)
+
+pub fn Condition.reads_only_before(self, id: Int) -> Bool {
+  match self {
+    :compare(_) => true
+    :opposite(a) | :within(a, _) | :throughout(a, _) | :ago(a, _) | :at_least(a, _, _) => a < id
+    :both(a, b) | :either(a, b) | :ever_since(a, b) | :once_since(a, b) => a < id and b < id
+  }
+}
+
+// A condition whose verdict is reported.
+pub data Rule { name: Text, condition: Id }
+
+pub type TickMs = Int where it >= 1
+
+// The conditions are a list and not a tree, so a name that's used twice doesn't double their size.
+pub data Rulebook {
+  tick_ms: TickMs,
+  sensors: List<Text>,
+  conditions: List<Condition>,
+  rules: List<Rule>,
+}
+  where every id, condition in conditions { condition.reads_only_before(id) },
+    every rule in rules { rule.condition < conditions.size }
+
+// The verdict that the full history gives a condition at its last tick.
+pub spec fn Rulebook.verdict(self, id: Int, history: [Readings]) -> Verdict {
+  decreases (history.size, max(id, 0), 0)
+
+  if history.size == 0 or not 0 <= id < @conditions.size { return :unknown }
+  match @conditions[id] {
+    :compare(comparison) => comparison.verdict(history[history.size - 1])
+    :opposite(a) => @verdict(a, history).opposite()
+    :both(a, b) => both(@verdict(a, history), @verdict(b, history))
+    :either(a, b) => either(@verdict(a, history), @verdict(b, history))
+    :within(a, span) => windows.within(@past(a, history), span)
+    :throughout(a, span) => windows.throughout(@past(a, history), span)
+    :ago(a, age) => windows.ago(@past(a, history), age)
+    :at_least(a, needed, span) => windows.at_least(@past(a, history), needed, span)
+    :ever_since(a, b) => windows.ever_since(@past(a, history), @past(b, history))
+    :once_since(a, b) => windows.once_since(@past(a, history), @past(b, history))
+  }
+}
+
+// A condition's verdict at each tick of the history.
+pub spec fn Rulebook.past(self, id: Int, history: [Readings]) -> [Verdict] {
+  decreases (history.size, max(id, 0), 1)
+  claim result.size == history.size
+
+  if history.size == 0 { return [] }
+  @past(id, history[..history.size - 1]) + [@verdict(id, history)]
+}
