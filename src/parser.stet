@@ -1,0 +1,256 @@
+// Reads a rules file. README.md describes the language, whose grammar is:
+//
+//   file        = "tick" duration statement*
+//   statement   = "sensor" name ("," name)* | ("let" | "rule") name "=" condition
+//   condition   = conjunction ("or" conjunction)*
+//   conjunction = since ("and" since)*
+//   since       = term [("ever" | "once") "since" term]
+//   term        = "not" atom | atom window*
+//   window      = "for" duration ["of" duration] | "within" duration | duration "ago"
+//   atom        = sensor relation number | name | "(" condition ")"
+import scan
+import unicode
+import ./reading { Comparison, Level, Relation, Threshold }
+import ./rulebook { Condition, Id, Rule, Rulebook, TickMs }
+import ./timer { Span }
+
+const reserved: List<Text> = [
+  "tick", "sensor", "let", "rule", "not", "and", "or", "for", "of", "within", "ago", "ever", "once",
+  "since", "time",
+]
+
+const digits = ascii_set("0123456789")
+
+table Unit | milliseconds: Int {
+  ms       | 1
+  s        | 1000
+  m        | 60_000
+  h        | 3_600_000
+  d        | 86_400_000
+}
+
+type Meaning = sensor(Size) | condition(Id)
+
+type Parser {
+  input: scan.Scanner,
+  tick_ms: TickMs,
+  names: Map<Text, Meaning> = Map(),
+  sensors: List<Text> = [],
+  conditions: List<Condition> = [],
+  rules: List<Rule> = [],
+}
+
+pub fn parse(text: Str) -> Rulebook {
+  var input = scan.new(text.trim_prefix("\u{feff}"), scan.Comments { line: "#" })
+  if not eat_keyword(edit input, "tick") {
+    fail error_ahead(input, "expected the time between readings first, as in `tick 1m`")
+  }
+
+  tick_ms = duration_ms(edit input)
+  var parser = Parser { input, tick_ms }
+  while parser.input.skip_to_token() is not none {
+    parser.statement() catch TooDeep(_) {
+      fail parser.input.error("the parentheses nest too deeply")
+    }
+  }
+
+  if parser.rules.is_empty() { fail parser.input.error("expected at least one `rule`") }
+  Rulebook { tick_ms, sensors: parser.sensors, conditions: parser.conditions, rules: parser.rules }
+}
+
+fn Parser.statement(edit self) {
+  if @eat("sensor") {
+    loop {
+      name = @new_name()
+      @names[name] = :sensor(@sensors.size)
+      @sensors.push(name)
+      if not @input.eat_token(",") { return }
+    }
+  }
+
+  is_rule = @eat("rule")
+  if not is_rule and not @eat("let") {
+    fail error_ahead(@input, "expected an operator, or `sensor`, `let` or `rule`")
+  }
+
+  name = @new_name()
+  @input.expect_token("=")
+  condition = @condition()
+  @names[name] = :condition(condition)
+  if is_rule { @rules.push(Rule { name, condition }) }
+}
+
+fn Parser.new_name(edit self) -> Text {
+  (start, name) = eat_token(edit @input, is_name_char)
+  if name.is_empty() or name[0].is_digit() { fail @input.error_at(start, "expected a name") }
+  if reserved.has(name) { fail @input.error_at(start, "`{name}` is a reserved word") }
+  if @names.has(name) { fail @input.error_at(start, "`{name}` is already defined") }
+  name
+}
+
+fn Parser.condition(edit self) -> Id {
+  max_depth 500  // This only keeps the parser within its stack.
+
+  var left = @conjunction()
+  while @eat("or") {
+    right = @conjunction()
+    left = @add(:either(left, right))
+  }
+
+  left
+}
+
+fn Parser.conjunction(edit self) -> Id {
+  var left = @since()
+  while @eat("and") {
+    right = @since()
+    left = @add(:both(left, right))
+  }
+
+  left
+}
+
+fn Parser.since(edit self) -> Id {
+  left = @term()
+  if next_word(@input) == "since" {
+    fail error_ahead(
+      @input,
+      "write `ever since` for all the time since, or `once since` for any of it",
+    )
+  }
+
+  is_ever = @eat("ever")
+  if not is_ever and not @eat("once") { return left }
+  if not @eat("since") { fail error_ahead(@input, "expected `since`") }
+  anchor = @term()
+  if is_at_time_operator(@input) {
+    fail error_ahead(@input, "use parentheses to say which `since` comes first")
+  }
+
+  @add(if is_ever { :ever_since(left, anchor) } else { :once_since(left, anchor) })
+}
+
+fn Parser.term(edit self) -> Id {
+  if @eat("not") {
+    operand = @atom()
+
+    // People read "not quiet for 5m" both ways, and a wrong guess would be a wrong alarm.
+    if is_at_time_operator(@input) {
+      fail error_ahead(@input, "use parentheses to say how much the `not` covers")
+    }
+
+    return @add(:opposite(operand))
+  }
+
+  var id = @atom()
+  while @window(id) is some(window) { id = @add(window) }
+  id
+}
+
+fn Parser.window(edit self, operand: Id) -> Condition? {
+  if @eat("within") { return :within(operand, @span()) }
+  if @eat("for") {
+    needed = @span()
+    if not @eat("of") { return :throughout(operand, needed) }
+    before = @input
+    span = @span()
+    if span < needed {
+      fail error_ahead(before, "the window is shorter than the time asked of it")
+    }
+
+    return :at_least(operand, needed, span)
+  }
+
+  if not is_at_digit(@input) { return none }
+  age = @span()
+  if not @eat("ago") { fail error_ahead(@input, "expected `ago`") }
+  :ago(operand, age)
+}
+
+fn Parser.atom(edit self) -> Id {
+  if @input.eat_token("(") {
+    id = @condition()
+    @input.expect_token(")")
+    return id
+  }
+
+  (start, name) = eat_token(edit @input, is_name_char)
+  if name.is_empty() or name[0].is_digit() or reserved.has(name) {
+    fail @input.error_at(start, "expected a condition")
+  }
+
+  meaning = @names.get(name) else fail @input.error_at(start, "`{name}` isn't defined above")
+  match meaning {
+    :condition(id) => id
+    :sensor(sensor) => @comparison(sensor)
+  }
+}
+
+fn Parser.comparison(edit self, sensor: Size) -> Id {
+  for relation in Relation.all {
+    if not @input.eat_token(relation.symbol) { continue }
+    (start, token) = eat_token(edit @input, is_number_char)
+    level: Level = token.to_float() else fail @input.error_at(start, "expected a number")
+    return @add(:compare(Comparison { sensor, relation, threshold: Threshold(level) }))
+  }
+
+  fail error_ahead(@input, "expected <, <=, > or >= after a sensor")
+}
+
+fn Parser.span(edit self) -> Span {
+  before = @input
+  milliseconds = duration_ms(edit @input)
+  if milliseconds % @tick_ms != 0 {
+    fail error_ahead(before, "this isn't a whole number of ticks")
+  }
+
+  Span.of(milliseconds / @tick_ms)
+    else fail error_ahead(before, "this is more ticks than 32 bits can count")
+}
+
+fn Parser.add(edit self, condition: Condition) -> Id {
+  @conditions.push(condition)
+  @conditions.size - 1
+}
+
+fn Parser.eat(edit self, keyword: Str) -> Bool { eat_keyword(edit @input, keyword) }
+
+fn duration_ms(edit input: scan.Scanner) -> Int {
+  (start, token) = eat_token(edit input, is_number_char)
+  unit_start = token.skip(0, digits)
+  (some(count), some(unit)) = (token[..unit_start].to_int(), Unit.from_name(token[unit_start..]))
+    else fail input.error_at(start, "expected a whole number of ms, s, m, h or d, as in 10m")
+
+  if count == 0 { fail input.error_at(start, "a duration can't be zero") }
+  count.checked_mul(unit.milliseconds) else fail input.error_at(start, "this duration is too long")
+}
+
+fn is_name_char(c: Char) -> Bool { c == '_' or c.is_digit() or unicode.is_letter(c) }
+fn is_number_char(c: Char) -> Bool { is_name_char(c) or c is '.' | '+' | '-' }
+
+// Returns the token's offset too, for a message about it.
+fn eat_token(edit input: scan.Scanner, accepts: fn(Char) -> Bool) -> (Size, Text) {
+  _ = input.skip_to_token()
+  start = input.offset()
+  (start, input.eat_chars_while(accepts))
+}
+
+fn eat_keyword(edit input: scan.Scanner, keyword: Str) -> Bool {
+  next_word(input) == keyword and input.eat_token(keyword)
+}
+
+fn next_word(take input: scan.Scanner) -> Text { eat_token(edit input, is_name_char).1 }
+
+fn is_at_digit(take input: scan.Scanner) -> Bool {
+  input.skip_to_token() is some(byte) and byte.is_digit()
+}
+
+fn is_at_time_operator(input: scan.Scanner) -> Bool {
+  is_at_digit(input) or next_word(input) is "for" | "within" | "ever" | "once" | "since"
+}
+
+// Returns an error that points at the next token.
+fn error_ahead(take input: scan.Scanner, message: Str) -> scan.ParseError {
+  _ = input.skip_to_token()
+  input.error(message)
+}

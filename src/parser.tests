@@ -1,0 +1,96 @@
+const preamble = "tick 1m\nsensor x, y\nlet a = x > 1  let b = y > 2  let c = x < 0\n"
+
+fn parse_rule(condition: Str) -> Rulebook { parse("{preamble}rule r =\n{condition}") }
+
+fn complaint(text: Str) -> Text {
+  _ = parse(text) catch e { return "{e.line}:{e.column}: {e.message}" }
+  "accepted"
+}
+
+test "each operator, with its durations in ticks" {
+  (text, expected) = each(
+    ("not a", Condition.opposite(0)),
+    ("a and b", Condition.both(0, 1)),
+    ("a or b", Condition.either(0, 1)),
+    ("a for 120s", Condition.throughout(0, 2)),
+    ("a within 1d", Condition.within(0, 1440)),
+    ("a 60000ms ago", Condition.ago(0, 1)),
+    ("a for 3m of 1h", Condition.at_least(0, 3, 60)),
+    ("a ever since b", Condition.ever_since(0, 1)),
+    ("a once since b", Condition.once_since(0, 1)),
+  )
+  book = parse_rule(text)
+  expect book.conditions[3..] == [expected] and book.rules == [Rule { name: "r", condition: 3 }]
+}
+
+test "each comparison" {
+  (symbol, relation) = each(
+    ("<", Relation.below),
+    ("<=", Relation.at_most),
+    (">", Relation.above),
+    (">=", Relation.at_least),
+  )
+  expect parse_rule("y{symbol}-2.5e-7").conditions[3]
+    == :compare(Comparison { sensor: 1, relation, threshold: Threshold(-2.5e-7) })
+}
+
+test "windows bind tightest, then since, and, or" {
+  (bare, grouped) = each(
+    ("a or b and c", "a or (b and c)"),
+    ("not a and b", "(not a) and b"),
+    ("a and b ever since c", "a and (b ever since c)"),
+    ("a for 2m once since b for 3m", "(a for 2m) once since (b for 3m)"),
+    ("a ever since not b or c", "(a ever since (not b)) or c"),
+    ("x > 4 5m ago for 2m within 1h", "(((x > 4) 5m ago) for 2m) within 1h"),
+  )
+  expect parse_rule(bare) == parse_rule(grouped)
+}
+
+test "names may be Icelandic or start with a keyword, and comments are skipped" {
+  book = parse(
+    "\u{feff}# Katla\r\ntick 5s\r\nsensor órói # RSAM\r\nlet notað = órói > 1 rule format = notað"
+  )
+  expect book.tick_ms == 5000 and book.sensors == ["órói"] and book.rules[0].name == "format"
+}
+
+test "a mistake in a condition is reported where it is" {
+  (condition, expected) = each(
+    ("d", "1: `d` isn't defined above"),
+    ("r 1m ago", "1: `r` isn't defined above"),
+    ("a and", "6: expected a condition"),
+    ("x for 1m", "3: expected <, <=, > or >= after a sensor"),
+    ("x > nan", "5: expected a number"),
+    ("x > 1e999", "5: expected a number"),
+    ("a for 90s", "7: this isn't a whole number of ticks"),
+    ("a for 0m", "7: a duration can't be zero"),
+    ("a for 1.5h", "7: expected a whole number of ms, s, m, h or d, as in 10m"),
+    ("a for 4294967296m", "7: this is more ticks than 32 bits can count"),
+    ("a for 999999999999999d", "7: this duration is too long"),
+    ("a for 3m of 2m", "13: the window is shorter than the time asked of it"),
+    ("a 3m", "5: expected `ago`"),
+    ("a b", "3: expected an operator, or `sensor`, `let` or `rule`"),
+    ("a ever b", "8: expected `since`"),
+    ("a since b", "3: write `ever since` for all the time since, or `once since` for any of it"),
+    ("not a for 2m", "7: use parentheses to say how much the `not` covers"),
+    ("not a ever since b", "7: use parentheses to say how much the `not` covers"),
+    ("a ever since b once since c", "16: use parentheses to say which `since` comes first"),
+  )
+  expect complaint("{preamble}rule r =\n{condition}") == "5:{expected}"
+}
+
+test "a mistake in the declarations" {
+  expect complaint("sensor x") == "1:1: expected the time between readings first, as in `tick 1m`"
+  expect complaint("tick 1s sensor x") == "1:17: expected at least one `rule`"
+  expect complaint("tick 1s sensor x, x") == "1:19: `x` is already defined"
+  expect complaint("tick 1s sensor time") == "1:16: `time` is a reserved word"
+  expect complaint("tick 1s sensor 3x") == "1:16: expected a name"
+  expect complaint("tick 1s rule r = " + "(".repeat(5000)).ends_with("nest too deeply")
+}
+
+test "a damaged file is read or refused, with no panic" (position: u16, replacement: Char?) {
+  text = "{preamble}rule r = (not a) for 2m of 9m ever since b 1h ago or c within 1d and y <= 1e3"
+  at = Int(position) % text.size
+  _ = complaint(
+    if replacement is some(c) { "{text[..at]}{c}{text[at + 1..]}" } else { "{text[..at]}" }
+  )
+}
