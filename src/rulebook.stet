@@ -19,10 +19,12 @@ pub type Condition =
   | ever_since(held: Id, anchor: Id)
   | once_since(event: Id, anchor: Id)
 
-pub fn Condition.reads_only_before(self, id: Int) -> Bool {
+// A condition reads only earlier ones, and asks no more of a window than it holds.
+pub fn Condition.is_valid_at(self, id: Int) -> Bool {
   match self {
     :compare(_) => true
-    :opposite(a) | :within(a, _) | :throughout(a, _) | :ago(a, _) | :at_least(a, _, _) => a < id
+    :opposite(a) | :within(a, _) | :throughout(a, _) | :ago(a, _) => a < id
+    :at_least(a, needed, span) => a < id and needed <= span
     :both(a, b) | :either(a, b) | :ever_since(a, b) | :once_since(a, b) => a < id and b < id
   }
 }
@@ -39,7 +41,7 @@ pub data Rulebook {
   conditions: List<Condition>,
   rules: List<Rule>,
 }
-  where every id, condition in conditions { condition.reads_only_before(id) },
+  where every id, condition in conditions { condition.is_valid_at(id) },
     every rule in rules { rule.condition < conditions.size }
 
 // The verdict that the full history gives a condition at its last tick.

@@ -1,0 +1,129 @@
+// Lowers a rulebook to timers, queues, counters and latches, and shares the parts that repeat.
+import ./program { Program, Step, Wire }
+import ./reading { Comparison }
+import ./rulebook { Condition, Id, Rulebook }
+import ./timer { Span }
+
+pub fn compile(book: Rulebook) -> Program {
+  // No step appears twice.
+  claim every j in 0..result.steps.size {
+    every i in 0..j { result.steps[i] != result.steps[j] }
+  }
+
+  is_needed = find_needed(book)
+  var builder = Builder {}, wires = List<Wire?>()
+  for id, condition in book.conditions {
+    wire: Wire? = if is_needed[id] { builder.lower(condition, wires) } else { none }
+    wires.push(wire)
+  }
+
+  outputs = book.rules.map(rule => wire_of(wires, rule.condition))
+  Program { reaches: find_reaches(builder.steps), steps: builder.steps, wires, outputs }
+}
+
+// A `let` that no rule uses mustn't cost the station any memory.
+fn find_needed(book: Rulebook) -> List<Bool> {
+  var is_needed = List.filled(book.conditions.size, false)
+  for rule in book.rules { is_needed[rule.condition] = true }
+  for id, condition in reverse book.conditions {
+    if not is_needed[id] { continue }
+    match condition {
+      :compare(_) => {}
+      :opposite(a) | :within(a, _) | :throughout(a, _) | :ago(a, _) | :at_least(a, _, _) =>
+        is_needed[a] = true
+      :both(a, b) | :either(a, b) | :ever_since(a, b) | :once_since(a, b) => {
+        is_needed[a] = true
+        is_needed[b] = true
+      }
+    }
+  }
+
+  is_needed
+}
+
+fn find_reaches(steps: [Step]) -> List<Span> {
+  var reaches: List<Span> = List.filled(steps.size, 1)
+  for step in steps {
+    if step is :within(store, span) | :ago(store, span) | :counter(store, span) {
+      reaches[store] = max(reaches[store], span)
+    }
+  }
+
+  reaches
+}
+
+type Builder { steps: List<Step> = [], positions: Map<Step, Size> = Map() }
+  claim every step, at in @positions { at < @steps.size and @steps[at] == step }
+  claim every at, step in @steps { @positions.get(step) == at }
+
+// Returns the step's position, and adds it only if it's new.
+fn Builder.share(edit self, step: Step) -> Size {
+  claim (old @steps).is_prefix_of(@steps) and result < @steps.size and @steps[result] == step
+
+  if @positions.get(step) is some(at) { return at }
+  @positions[step] = @steps.size
+  @steps.push(step)
+  @steps.size - 1
+}
+
+// Half of the operators are the opposite of another on opposite operands, and share its steps.
+fn Builder.lower(edit self, condition: Condition, wires: [Wire?]) -> Wire {
+  match condition {
+    :compare(comparison) => @compare(comparison)
+    :opposite(a) => wire_of(wires, a).opposite()
+    :both(a, b) => @both(wire_of(wires, a), wire_of(wires, b))
+    :either(a, b) => @both(wire_of(wires, a).opposite(), wire_of(wires, b).opposite()).opposite()
+    :within(a, span) => @within(wire_of(wires, a), span)
+    :throughout(a, span) => @within(wire_of(wires, a).opposite(), span).opposite()
+    :ago(a, age) => @ago(wire_of(wires, a), age)
+    :at_least(a, needed, span) => @at_least(wire_of(wires, a), needed, span)
+    :ever_since(a, b) => @ever_since(wire_of(wires, a), wire_of(wires, b))
+    :once_since(a, b) => @ever_since(wire_of(wires, a).opposite(), wire_of(wires, b)).opposite()
+  }
+}
+
+fn wire_of(wires: [Wire?], id: Id) -> Wire {
+  wires[id] else panic("a condition is lowered before whatever needs it")
+}
+
+fn Builder.compare(edit self, comparison: Comparison) -> Wire {
+  strict = strict_form(comparison)
+  Wire { step: @share(:compare(strict)), is_negated: strict != comparison }
+}
+
+// Turns <= and >= into their opposites.
+fn strict_form(comparison: Comparison) -> Comparison {
+  match comparison.relation {
+    :above | :at_most => Comparison { ..comparison, relation: :above }
+    :below | :at_least => Comparison { ..comparison, relation: :below }
+  }
+}
+
+fn Builder.both(edit self, a: Wire, b: Wire) -> Wire {
+  is_in_order = (a.step, a.is_negated) < (b.step, b.is_negated)
+  Wire { step: @share(if is_in_order { :both(a, b) } else { :both(b, a) }) }
+}
+
+fn Builder.within(edit self, source: Wire, span: Span) -> Wire {
+  timer = @share(:timer(source))
+  Wire { step: @share(:within(timer, span)) }
+}
+
+// A queue holds a step's own verdicts, so a condition and its opposite share one.
+fn Builder.ago(edit self, source: Wire, age: Span) -> Wire {
+  queue = @share(:queue(source.step))
+  Wire { step: @share(:ago(queue, age)), is_negated: source.is_negated }
+}
+
+fn Builder.at_least(edit self, source: Wire, needed: Span, span: Span) -> Wire {
+  queue = @share(:queue(source.step))
+  counter = @share(:counter(queue, span))
+
+  // "False for 3 of 10" is the opposite of "true for 8 of 10".
+  trues = if source.is_negated { span - needed + 1 } else { needed }
+  Wire { step: @share(:at_least(counter, trues, span)), is_negated: source.is_negated }
+}
+
+fn Builder.ever_since(edit self, held: Wire, anchor: Wire) -> Wire {
+  Wire { step: @share(:latch(held, anchor)) }
+}

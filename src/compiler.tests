@@ -1,0 +1,42 @@
+import ./parser
+
+fn compiled(conditions: [Str]) -> Program {
+  var text = "tick 1m sensor x, y let a = x > 1 let b = y > 2 let unused = x < 0 1d ago"
+  for at, condition in conditions { text += " rule r{at} = {condition}" }
+  compile(parser.parse(text))
+}
+
+test "two ways to write one thing get one wire" {
+  (first, second) = each(
+    ("a for 5m once since b", "x > 1.0 for 300s once since y > 2"),
+    ("a and b", "b and a"),
+    ("a or b", "not (not b and not a)"),
+    ("not (not a)", "a"),
+    ("x <= 1", "not a"),
+    ("(not a) for 5m", "not (a within 5m)"),
+    ("(not a) 5m ago", "not (a 5m ago)"),
+    ("(not a) for 3m of 10m", "not (a for 8m of 10m)"),
+  )
+  program = compiled([first, second])
+  expect program.outputs[0] == program.outputs[1] and program.steps == compiled([first]).steps
+}
+
+test "windows of different lengths share one timer" {
+  program = compiled(["a within 1h", "a within 5m"])
+  expect program.steps[1..] == [:timer(Wire { step: 0 }), :within(1, 60), :within(1, 5)]
+  expect program.reaches[1] == 60
+}
+
+test "delays and counts share one queue, and counts of one window share a counter" {
+  program = compiled(["a 5m ago", "a for 2m of 9m", "(not a) for 2m of 9m"])
+  expect program.steps[1..]
+    == [:queue(0), :ago(1, 5), :counter(1, 9), :at_least(3, 2, 9), :at_least(3, 8, 9)]
+  expect program.reaches[1] == 9
+}
+
+test "only a queue's memory depends on the length of its window" {
+  expect compiled(["a"]).declared_values() == 1
+  expect compiled([each("a for 2m", "a for 365d")]).declared_values() == 4
+  expect compiled(["a ever since b"]).declared_values() == 3
+  expect compiled(["a 1h ago"]).declared_values() == 64
+}
