@@ -1,10 +1,16 @@
 // Lowers a rulebook to timers, queues, counters and latches, and shares the parts that repeat.
+part proofs/compiler
+
 import ./program { Program, Step, Wire }
-import ./reading { Comparison }
+import ./reading { Comparison, Readings }
 import ./rulebook { Condition, Id, Rulebook }
 import ./timer { Span }
+import ./verdict { Verdict }
+import ./windows
 
 pub fn compile(book: Rulebook) -> Program {
+  claim is_translation(result, book)
+
   // No step appears twice.
   claim every j in 0..result.steps.size {
     every i in 0..j { result.steps[i] != result.steps[j] }
@@ -13,8 +19,28 @@ pub fn compile(book: Rulebook) -> Program {
   is_needed = find_needed(book)
   var builder = Builder {}, wires = List<Wire?>()
   for id, condition in book.conditions {
+    invariant wires.size == id
+    invariant every done in 0..id {
+      if wires[done] is some(w) { has_shape(builder.steps, wires, book.conditions[done], w) }
+    }
+
+    spec steps_before = builder.steps
+    spec wires_before = wires
     wire: Wire? = if is_needed[id] { builder.lower(condition, wires) } else { none }
     wires.push(wire)
+    proof shape_lasts(builder.steps, builder.steps, wires_before, wires, condition, wire)
+    prove every done in 0..id {
+      if wires[done] is some(w) { has_shape(builder.steps, wires, book.conditions[done], w) }
+    } by {
+      shape_lasts(
+        steps_before,
+        builder.steps,
+        wires_before,
+        wires,
+        book.conditions[done],
+        wires[done],
+      )
+    }
   }
 
   outputs = book.rules.map(rule => wire_of(wires, rule.condition))
@@ -68,6 +94,12 @@ fn Builder.share(edit self, step: Step) -> Size {
 
 // Half of the operators are the opposite of another on opposite operands, and share its steps.
 fn Builder.lower(edit self, condition: Condition, wires: [Wire?]) -> Wire {
+  proved require every wire in wires {
+    if wire is some(w) { w.step < @steps.size }
+  }
+
+  claim (old @steps).is_prefix_of(@steps) and has_shape(@steps, wires, condition, result)
+
   match condition {
     :compare(comparison) => @compare(comparison)
     :opposite(a) => wire_of(wires, a).opposite()
