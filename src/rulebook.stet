@@ -42,6 +42,9 @@ pub data Rulebook {
   rules: List<Rule>,
 }
   where every id, condition in conditions { condition.is_valid_at(id) },
+    every condition in conditions {
+      if condition is :compare(c) { c.sensor < sensors.size }
+    },
     every rule in rules { rule.condition < conditions.size }
 
 // The verdict that the full history gives a condition at its last tick.

@@ -1,0 +1,87 @@
+// Why a gap decides nothing: when an operator learns more, it never takes back a true or a false.
+part of guarantees
+
+spec fn is_kept(verdict: Verdict, fuller: Verdict) -> Bool {
+  verdict == :unknown or verdict == fuller
+}
+
+// The two pasts end at the same tick.
+spec fn is_refined(past: [Verdict], fuller: [Verdict]) -> Bool {
+  earlier = fuller.size - past.size
+  earlier >= 0 and every tick in 0..past.size { is_kept(past[tick], fuller[earlier + tick]) }
+}
+
+proof fn past_is_refined(book: Rulebook, id: Int, history: [Readings], fuller: [Readings]) {
+  require fills_in(history, fuller), 0 <= id < book.conditions.size
+  decreases (history.size, id)
+  claim is_kept(book.verdict(id, history), book.verdict(id, fuller))
+  claim is_refined(book.past(id, history), book.past(id, fuller))
+
+  if history.size == 0 { return }
+  past_is_refined(book, id, history[..history.size - 1], fuller[..fuller.size - 1])
+  match book.conditions[id] {
+    :compare(_) => {
+      prove keeps_readings(history[history.size - 1], fuller[fuller.size - 1])
+    }
+    :opposite(a) | :ago(a, _) => past_is_refined(book, a, history, fuller)
+    :within(a, span) | :throughout(a, span) | :at_least(a, _, span) => {
+      past_is_refined(book, a, history, fuller)
+      windows_are_kept(book.past(a, history), book.past(a, fuller), span)
+      tallies_grow(book.past(a, history), book.past(a, fuller), span)
+    }
+    :both(a, b) | :either(a, b) | :ever_since(a, b) | :once_since(a, b) => {
+      past_is_refined(book, a, history, fuller)
+      past_is_refined(book, b, history, fuller)
+      since_is_kept(
+        book.past(a, history),
+        book.past(a, fuller),
+        book.past(b, history),
+        book.past(b, fuller),
+      )
+    }
+  }
+
+  prove is_kept(book.verdict(id, history), book.verdict(id, fuller)) by {
+    cases book.conditions[id]
+  }
+}
+
+proof fn runs_are_kept(past: [Verdict], fuller: [Verdict], start: Int) {
+  require is_refined(past, fuller), start >= 0
+  claim if windows.stays(past, start, :yes) {
+    windows.stays(fuller, fuller.size - past.size + start, :yes)
+  }
+
+  claim if windows.stays(past, start, :no) {
+    windows.stays(fuller, fuller.size - past.size + start, :no)
+  }
+}
+
+proof fn windows_are_kept(past: [Verdict], fuller: [Verdict], span: Int) {
+  require is_refined(past, fuller)
+  claim is_kept(windows.within(past, span), windows.within(fuller, span))
+  claim is_kept(windows.throughout(past, span), windows.throughout(fuller, span))
+
+  runs_are_kept(past, fuller, max(past.size - span, 0))
+}
+
+proof fn tallies_grow(past: [Verdict], fuller: [Verdict], span: Int) {
+  require is_refined(past, fuller)
+  claim windows.tally(past, span, :yes) <= windows.tally(fuller, span, :yes)
+  claim windows.tally(past, span, :no) <= windows.tally(fuller, span, :no)
+  claim windows.tally(fuller, span, :yes) + windows.tally(fuller, span, :no) <= max(span, 0)
+
+  if span > 0 { tallies_grow(past, fuller, span - 1) }
+}
+
+proof fn since_is_kept(
+  past: [Verdict],
+  fuller: [Verdict],
+  anchor: [Verdict],
+  fuller_anchor: [Verdict],
+) {
+  require is_refined(past, fuller), is_refined(anchor, fuller_anchor)
+  require past.size == anchor.size, fuller.size == fuller_anchor.size
+  claim is_kept(windows.ever_since(past, anchor), windows.ever_since(fuller, fuller_anchor))
+  claim is_kept(windows.once_since(past, anchor), windows.once_since(fuller, fuller_anchor))
+}
