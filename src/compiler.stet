@@ -44,7 +44,13 @@ pub fn compile(book: Rulebook) -> Program {
   }
 
   outputs = book.rules.map(rule => wire_of(wires, rule.condition))
-  Program { reaches: find_reaches(builder.steps), steps: builder.steps, wires, outputs }
+  Program {
+    sensor_count: book.sensors.size,
+    reaches: find_reaches(builder.steps),
+    steps: builder.steps,
+    wires,
+    outputs,
+  }
 }
 
 // A `let` that no rule uses mustn't cost the station any memory.

@@ -15,7 +15,7 @@ pub type Monitor {
   pub readonly history: ProofOnly<List<Readings>>,
 }
   claim @cells.size == @program.steps.size
-  claim every at, cell in @cells { cell.values() == @program.values_of(at) }
+  claim every at, cell in @cells { cell.suits(@program.steps[at], @program.reaches[at]) }
   claim every at, cell in @cells { cell.is_current(@program, at, @history) }
 
 pub fn Monitor.new(program: Program) -> Monitor {
@@ -26,14 +26,16 @@ pub fn Monitor.new(program: Program) -> Monitor {
 }
 
 pub fn Monitor.tick(edit self, readings: Readings) {
+  require readings.size == @program.sensor_count
   claim identical(@history, old @history + [readings]) and identical(@program, old @program)
   claim never allocates
+  claim never panics
 
   spec history = @history + [readings]
   prove identical(history[..history.size - 1], @history)
   for at, step in @program.steps {
     invariant @cells.size == @program.steps.size
-    invariant every any_at, cell in @cells { cell.values() == @program.values_of(any_at) }
+    invariant every i, cell in @cells { cell.suits(@program.steps[i], @program.reaches[i]) }
     invariant every done in 0..at { @cells[done].is_current(@program, done, history) }
     invariant every left in at..@cells.size { @cells[left].is_current(@program, left, @history) }
 
@@ -78,6 +80,17 @@ fn Cell.values(self) -> Int {
   }
 }
 
+// The cell has the kind and the size that its step calls for.
+spec fn Cell.suits(self, step: Step, reach: Int) -> Bool {
+  match self {
+    :verdict(_) => step is not :timer(_) | :queue(_) | :counter(_, _) | :latch(_, _)
+    :timer(timer) => step is :timer(_) and timer.limit == reach
+    :queue(queue) => step is :queue(_) and queue.slots.size == reach + 1
+    :counter(counter) => step is :counter(_, span) and counter.span == span
+    :latch(_) => step is :latch(_, _)
+  }
+}
+
 // The cell has seen just what its step should have seen in this history.
 spec fn Cell.is_current(self, program: Program, at: Size, history: [Readings]) -> Bool {
   wire = Wire { step: at }
@@ -117,9 +130,8 @@ inline fn update(edit cell: Cell, step: Step, earlier: [Cell], readings: Reading
       :counter(counter) = edit cell else miswired()
       counter.slide(queue)
     }
-    :at_least(at, needed, span) => {
+    :at_least(at, needed, _) => {
       :counter(counter) = earlier[at] else miswired()
-      if counter.span != span { miswired() }
       cell.set(counter.at_least(needed))
     }
     :latch(held, anchor) => {
@@ -129,12 +141,12 @@ inline fn update(edit cell: Cell, step: Step, earlier: [Cell], readings: Reading
   }
 }
 
-fn Cell.set(edit self, verdict: Verdict) {
+inline fn Cell.set(edit self, verdict: Verdict) {
   :verdict(held) = edit self else miswired()
   held = verdict
 }
 
-fn read_wire(cells: [Cell], wire: Wire) -> Verdict {
+inline fn read_wire(cells: [Cell], wire: Wire) -> Verdict {
   plain = match cells[wire.step] {
     :verdict(verdict) => verdict
     :latch(latch) => latch.verdict
@@ -144,6 +156,4 @@ fn read_wire(cells: [Cell], wire: Wire) -> Verdict {
   if wire.is_negated { plain.opposite() } else { plain }
 }
 
-fn miswired() -> never {
-  panic("the compiler connects each step to the kind of cell that it reads")
-}
+fn miswired() -> never { panic("each step of a Program fits the steps that it reads") }

@@ -31,7 +31,27 @@ pub fn Step.reads_only_before(self, at: Int) -> Bool {
   }
 }
 
+// The step reads the right kinds of step, and looks no further back than they reach.
+pub fn Step.fits(self, steps: [Step], reaches: [Span], sensor_count: Size) -> Bool {
+  match self {
+    :compare(comparison) => comparison.sensor < sensor_count
+    :timer(a) => gives_verdict(steps, a.step)
+    :queue(a) => gives_verdict(steps, a)
+    :both(a, b) | :latch(a, b) => gives_verdict(steps, a.step) and gives_verdict(steps, b.step)
+    :within(a, span) =>
+      steps.get(a) is some(:timer(_)) and reaches.get(a) is some(reach) and span <= reach
+    :ago(a, span) | :counter(a, span) =>
+      steps.get(a) is some(:queue(_)) and reaches.get(a) is some(reach) and span <= reach
+    :at_least(a, _, span) => steps.get(a) is some(:counter(_, counted)) and counted == span
+  }
+}
+
+fn gives_verdict(steps: [Step], at: Size) -> Bool {
+  steps.get(at) is some(step) and step is not :timer(_) | :queue(_) | :counter(_, _)
+}
+
 pub data Program {
+  sensor_count: Size,
   steps: List<Step>,
   // For each step that's a timer or a queue, the longest window that reads it.
   reaches: List<Span>,
@@ -40,7 +60,8 @@ pub data Program {
 }
   where reaches.size == steps.size,
     every at, step in steps { step.reads_only_before(at) },
-    every wire in outputs { wire.step < steps.size }
+    every step in steps { step.fits(steps, reaches, sensor_count) },
+    every wire in outputs { gives_verdict(steps, wire.step) }
 
 // The memory requirement: how many numbers and verdicts a monitor may hold.
 pub fn Program.declared_values(self) -> Int {

@@ -32,6 +32,7 @@ pub fn Queue.record(edit self, verdict: Verdict) {
 pub fn Queue.ago(self, age: Size) -> Verdict {
   require age < @slots.size
   claim result == windows.ago(@past, age)
+  claim never panics
 
   @slots[if age <= @newest { @newest - age } else { @newest + @slots.size - age }]
 }
@@ -54,8 +55,10 @@ pub fn Counter.new(span: Span) -> Counter {
 
 // Counts the verdict that the queue has just recorded, and drops the one that has left the window.
 pub fn Counter.slide(edit self, queue: Queue) {
+  require @span < queue.slots.size
   proved require queue.past == @past + [windows.ago(queue.past, 0)]
   claim @past == queue.past and @span == old @span
+  claim never panics
 
   (entering, leaving) = (queue.ago(0), queue.ago(@span))
   proof tally_slides(@past, entering, @span, :yes)
@@ -69,6 +72,7 @@ pub fn Counter.slide(edit self, queue: Queue) {
 
 pub fn Counter.at_least(self, needed: Span) -> Verdict {
   claim result == windows.at_least(@past, needed, @span)
+  claim never panics
 
   if @trues >= needed { :yes } else if @span - @falses < needed { :no } else { :unknown }
 }
