@@ -1,5 +1,5 @@
 import ./reading { Comparison, Threshold }
-import ./rulebook { Rule }
+import ./rulebook { Named }
 
 test "a missed reading interrupts a quiet spell without ending it" {
   quiet = Comparison { sensor: 0, relation: :below, threshold: Threshold(1.0) }
@@ -7,7 +7,7 @@ test "a missed reading interrupts a quiet spell without ending it" {
     tick_ms: 1000,
     sensors: ["tremor"],
     conditions: [:compare(quiet), :throughout(0, 2)],
-    rules: [Rule { name: "quiet_spell", condition: 1 }],
+    rules: [Named { name: "quiet_spell", condition: 1 }],
   })
 
   levels: Readings = [0.0, 0.0, none, 0.0, 0.0, 5.0, none]

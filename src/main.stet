@@ -4,6 +4,7 @@ import io
 import system
 import time
 import ./compiler
+import ./listing
 import ./monitor { Monitor }
 import ./parser
 import ./recording { Recording }
@@ -11,7 +12,10 @@ import ./rulebook { Rulebook }
 
 // Compiles rules about recent sensor history into monitors with fixed memory.
 type Command =
-  | run(Replay)  // print the monitor's verdicts on a recorded series, as CSV
+  | compile(Compile)  // print the update program and its memory requirement
+  | run(Replay)       // print the monitor's verdicts on a recorded series, as CSV
+
+data Compile { rules: cli.File }
 
 data Replay {
   rules: cli.File,
@@ -20,6 +24,7 @@ data Replay {
 }
 
 Command is cli.Cli
+Compile is cli.Cli { rules as "RULES" }
 Replay is cli.Cli { rules as "RULES", series as "SERIES" }
 
 type BadInput { message: Text }
@@ -37,10 +42,16 @@ fn main() -> u8 {
 // Returns the exit code.
 fn perform(command: Command) -> u8 {
   match command {
+    :compile(options) => print_program(options)
     :run(replay) => print_verdicts(replay)
   }
 
   0
+}
+
+fn print_program(options: Compile) {
+  book = read_rules(options.rules)
+  print(listing.render(compiler.compile(book), book))
 }
 
 fn print_verdicts(replay: Replay) {
@@ -57,6 +68,8 @@ fn print_verdicts(replay: Replay) {
     })
   })
 }
+
+fn print(text: Str) { io.with_stdout(add => add(text)) }
 
 fn read_rules(file: cli.File) -> Rulebook {
   text = io.read_text(file.path())

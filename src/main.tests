@@ -31,6 +31,14 @@ fn refusal(message: Str) -> CommandResult {
   CommandResult { exit_code: 2, stderr: "tremor: {message}\n" }
 }
 
+test "compile prints the update program and its memory" with scenarios {
+  with_tool(() => {
+    compiled = run_command("compile rules")
+    expect compiled.exit_code == 0 and compiled.stdout.starts_with("Update program")
+    expect compiled.stdout.ends_with("Memory: 9 values\n")
+  })
+}
+
 test "run prints a row for each tick, even one that was missed" with scenarios {
   expected = """
     time,quiet_spell,unrest

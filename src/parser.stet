@@ -11,7 +11,7 @@
 import scan
 import unicode
 import ./reading { Comparison, Level, Relation, Threshold }
-import ./rulebook { Condition, Id, Rule, Rulebook, TickMs }
+import ./rulebook { Condition, Id, Named, Rulebook, TickMs }
 import ./timer { Span }
 
 const reserved: List<Text> = [
@@ -37,7 +37,8 @@ type Parser {
   names: Map<Text, Meaning> = Map(),
   sensors: List<Text> = [],
   conditions: List<Condition> = [],
-  rules: List<Rule> = [],
+  lets: List<Named> = [],
+  rules: List<Named> = [],
 }
 
 pub fn parse(text: Str) -> Rulebook {
@@ -55,7 +56,13 @@ pub fn parse(text: Str) -> Rulebook {
   }
 
   if parser.rules.is_empty() { fail parser.input.error("expected at least one `rule`") }
-  Rulebook { tick_ms, sensors: parser.sensors, conditions: parser.conditions, rules: parser.rules }
+  Rulebook {
+    tick_ms,
+    sensors: parser.sensors,
+    conditions: parser.conditions,
+    lets: parser.lets,
+    rules: parser.rules,
+  }
 }
 
 fn Parser.statement(edit self) {
@@ -77,7 +84,8 @@ fn Parser.statement(edit self) {
   @input.expect_token("=")
   condition = @condition()
   @names[name] = :condition(condition)
-  if is_rule { @rules.push(Rule { name, condition }) }
+  edit list = if is_rule { @rules } else { @lets }
+  list.push(Named { name, condition })
 }
 
 fn Parser.new_name(edit self) -> Text {

@@ -20,7 +20,7 @@ test "each operator, with its durations in ticks" {
     ("a once since b", Condition.once_since(0, 1)),
   )
   book = parse_rule(text)
-  expect book.conditions[3..] == [expected] and book.rules == [Rule { name: "r", condition: 3 }]
+  expect book.conditions[3..] == [expected] and book.rules == [Named { name: "r", condition: 3 }]
 }
 
 test "each comparison" {

@@ -29,8 +29,7 @@ pub fn Condition.is_valid_at(self, id: Int) -> Bool {
   }
 }
 
-// A condition whose verdict is reported.
-pub data Rule { name: Text, condition: Id }
+pub data Named { name: Text, condition: Id }
 
 pub type TickMs = Int where it >= 1
 
@@ -39,7 +38,8 @@ pub data Rulebook {
   tick_ms: TickMs,
   sensors: List<Text>,
   conditions: List<Condition>,
-  rules: List<Rule>,
+  lets: List<Named> = [],
+  rules: List<Named>,  // These are the conditions whose verdicts are reported.
 }
   where every id, condition in conditions { condition.is_valid_at(id) },
     every condition in conditions {

@@ -1,0 +1,73 @@
+// Prints an update program and its memory requirement, for people to read.
+import ./program { Program, Wire }
+import ./rulebook { Rulebook }
+
+pub fn render(program: Program, book: Rulebook) -> Text {
+  var text = "Update program, run once every {Duration.from_ms(book.tick_ms)}\n  values  step\n"
+  for at, names in names_by_step(program, book) {
+    values = "{program.values_of(at)}".pad_start(8)
+    step = describe(program, at, book.sensors)
+    text += if names.is_empty() {
+      "{values}  {step}\n"
+    } else {
+      "{values}  {step.pad_end(46)} # {names.join(", ")}\n"
+    }
+  }
+
+  text += "\nVerdicts\n"
+  for at, rule in book.rules {
+    text += "  {rule.name} = {wire_name(program, program.outputs[at])}\n"
+  }
+
+  text + "\nMemory: {program.declared_values().with_noun("value", "values")}\n"
+}
+
+// Says what a step does, in one line.
+pub fn describe(program: Program, at: Size, sensors: [Text]) -> Text {
+  name = step_name(program, at)
+  reach = program.reaches[at]
+  match program.steps[at] {
+    :compare(c) => "{name} = {sensors[c.sensor]} {c.relation.symbol} {c.threshold.level()}"
+    :both(a, b) => "{name} = {wire_name(program, a)} and {wire_name(program, b)}"
+    :timer(a) => "{name}: ticks since {wire_name(program, a)}, up to {reach}"
+    :within(timer, span) => "{name} = {step_name(program, timer)} < {span}"
+    :queue(source) => "{name}: push {step_name(program, source)}, keep ages 0 to {reach}"
+    :ago(queue, age) => "{name} = {step_name(program, queue)}[{age}]"
+    :counter(queue, span) => {
+      queue_name = step_name(program, queue)
+      "{name}: add {queue_name}[0], drop {queue_name}[{span}]"
+    }
+    :at_least(counter, needed, _) => "{name} = {step_name(program, counter)} >= {needed}"
+    :latch(held, anchor) =>
+      "{name} = {wire_name(program, anchor)} or ({wire_name(program, held)} and {name})"
+  }
+}
+
+pub fn step_name(program: Program, at: Size) -> Text {
+  match program.steps[at] {
+    :timer(_) => "timer{at}"
+    :queue(_) => "queue{at}"
+    :counter(_, _) => "counter{at}"
+    :latch(_, _) => "latch{at}"
+    :compare(_) | :both(_, _) | :within(_, _) | :ago(_, _) | :at_least(_, _, _) => "v{at}"
+  }
+}
+
+fn wire_name(program: Program, wire: Wire) -> Text {
+  with_sign(wire, step_name(program, wire.step))
+}
+
+fn with_sign(wire: Wire, name: Str) -> Text {
+  if wire.is_negated { "not {name}" } else { name }
+}
+
+// What the rules file calls each step.
+fn names_by_step(program: Program, book: Rulebook) -> List<List<Text>> {
+  var names = List.filled(program.steps.size, List<Text>())
+  for named in book.lets + book.rules {
+    wire = program.wires[named.condition] else continue
+    names[wire.step].push(with_sign(wire, named.name))
+  }
+
+  names
+}
