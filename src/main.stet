@@ -3,6 +3,7 @@ import cli
 import io
 import system
 import time
+import ./audit
 import ./compiler
 import ./listing
 import ./monitor { Monitor }
@@ -13,6 +14,7 @@ import ./rulebook { Rulebook }
 // Compiles rules about recent sensor history into monitors with fixed memory.
 type Command =
   | compile(Compile)  // print the update program and its memory requirement
+  | check(Replay)     // print them, then check the monitor against direct evaluation
   | run(Replay)       // print the monitor's verdicts on a recorded series, as CSV
 
 data Compile { rules: cli.File }
@@ -43,6 +45,7 @@ fn main() -> u8 {
 fn perform(command: Command) -> u8 {
   match command {
     :compile(options) => print_program(options)
+    :check(replay) => if not print_check(replay).has_passed() { return 1 }
     :run(replay) => print_verdicts(replay)
   }
 
@@ -52,6 +55,16 @@ fn perform(command: Command) -> u8 {
 fn print_program(options: Compile) {
   book = read_rules(options.rules)
   print(listing.render(compiler.compile(book), book))
+}
+
+fn print_check(replay: Replay) -> audit.Report {
+  book = read_rules(replay.rules)
+  series = read_series(replay, book)
+  program = compiler.compile(book)
+  print(listing.render(program, book))
+  report = audit.check(program, book, series)
+  print("\n{report.render()}")
+  report
 }
 
 fn print_verdicts(replay: Replay) {

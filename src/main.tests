@@ -39,6 +39,15 @@ test "compile prints the update program and its memory" with scenarios {
   })
 }
 
+test "check prints the same program, and then its report" with scenarios {
+  with_tool(() => {
+    checked = run_command("check rules series")
+    expect checked.exit_code == 0
+      and checked.stdout.starts_with(run_command("compile rules").stdout)
+    expect checked.stdout.ends_with("Most values held: 9 of 9 declared\nPassed.\n")
+  })
+}
+
 test "run prints a row for each tick, even one that was missed" with scenarios {
   expected = """
     time,quiet_spell,unrest

@@ -24,6 +24,9 @@ printf 'time,tremor\n2027-01-07T00:00:00Z,0\n2027-01-07T00:02:00Z,5\n' > series
 expect_exit 0 "$PROGRAM" run rules series
 expect_text out '2027-01-07T00:01:00Z,unknown'
 
+expect_exit 0 "$PROGRAM" check rules series
+expect_text out Passed.
+
 expect_exit 2 "$PROGRAM" run rules missing
 expect_text err 'no such file or folder'
 

@@ -1,0 +1,41 @@
+import ./compiler
+import ./parser
+import ./recording
+
+const sample_series =
+  "time,x\n2027-01-07T00:00:00Z,0\n2027-01-07T00:01:00Z,0\n2027-01-07T00:03:00Z,5"
+
+fn book_of(condition: Str) -> Rulebook { parser.parse("tick 1m sensor x rule calm = {condition}") }
+
+// The real compiler never differs from its rules, so a test compiles other rules in their place.
+fn check_as_compiled(condition: Str) -> Report {
+  book = book_of("x < 1 for 2m")
+  check(compiler.compile(book_of(condition)), book, recording.read(sample_series, book, 1h))
+}
+
+test "a faithful program passes" {
+  report = check_as_compiled("x < 1 for 2m")
+  expected = """
+    Checked against direct evaluation of 4 ticks
+          true      false    unknown  rule
+             1          1          2  calm
+
+    Verdicts that differ: 0
+    Most values held: 4 of 4 declared
+    Passed.
+    """
+  expect report.has_passed() and report.render() == "{expected}\n"
+}
+
+test "a program that says false for unknown fails, and its first difference is shown" {
+  report = check_as_compiled("not (x < 1 within 2m)")
+  expect not report.has_passed() and report.differences == 4
+  expect report.render().contains(
+    "first at 2027-01-07T00:00:00Z, in calm\n  the monitor says false, and the history unknown\n"
+  )
+}
+
+test "holding more than was declared fails" {
+  report = Report { ..check_as_compiled("x < 1 for 2m"), declared: 3 }
+  expect not report.has_passed() and report.render().ends_with("4 of 3 declared\nFAILED.\n")
+}
