@@ -2,7 +2,7 @@
 import ./program { Program, Wire }
 import ./rulebook { Rulebook }
 
-pub fn render(program: Program, book: Rulebook) -> Text {
+pub fn render(program: Program, book: Rulebook, bytes: Int) -> Text {
   var text = "Update program, run once every {Duration.from_ms(book.tick_ms)}\n  values  step\n"
   for at, names in names_by_step(program, book) {
     values = "{program.values_of(at)}".pad_start(8)
@@ -19,7 +19,12 @@ pub fn render(program: Program, book: Rulebook) -> Text {
     text += "  {rule.name} = {wire_name(program, program.outputs[at])}\n"
   }
 
-  text + "\nMemory: {program.declared_values().with_noun("value", "values")}\n"
+  text + "\nMemory: {memory(program, bytes)}\n"
+}
+
+pub fn memory(program: Program, bytes: Int) -> Text {
+  values = program.declared_values().with_noun("value", "values")
+  "{values}, which take {bytes.with_noun("byte", "bytes")} on a station"
 }
 
 // Says what a step does, in one line.

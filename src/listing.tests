@@ -27,7 +27,7 @@ test "every kind of step" {
       steady = latch5
       bursts = not v8
 
-    Memory: 24 values
+    Memory: 24 values, which take 15 bytes on a station
     """
-  expect render(compiler.compile(book), book) == "{expected}\n"
+  expect render(compiler.compile(book), book, bytes: 15) == "{expected}\n"
 }

@@ -8,8 +8,10 @@ import ./compiler
 import ./listing
 import ./monitor { Monitor }
 import ./parser
+import ./program { Program }
 import ./recording { Recording }
 import ./rulebook { Rulebook }
+import ./station
 
 // Compiles rules about recent sensor history into monitors with fixed memory.
 type Command =
@@ -17,7 +19,10 @@ type Command =
   | check(Replay)     // print them, then check the monitor against direct evaluation
   | run(Replay)       // print the monitor's verdicts on a recorded series, as CSV
 
-data Compile { rules: cli.File }
+data Compile {
+  rules: cli.File,
+  c: Bool,  // print it as C, to build into a station
+}
 
 data Replay {
   rules: cli.File,
@@ -26,7 +31,7 @@ data Replay {
 }
 
 Command is cli.Cli
-Compile is cli.Cli { rules as "RULES" }
+Compile is cli.Cli { rules as "RULES", c as "--c" }
 Replay is cli.Cli { rules as "RULES", series as "SERIES" }
 
 type BadInput { message: Text }
@@ -54,14 +59,19 @@ fn perform(command: Command) -> u8 {
 
 fn print_program(options: Compile) {
   book = read_rules(options.rules)
-  print(listing.render(compiler.compile(book), book))
+  program = compiler.compile(book)
+  if options.c { print(station.render(program, book)) } else { print_listing(program, book) }
+}
+
+fn print_listing(program: Program, book: Rulebook) {
+  print(listing.render(program, book, station.declared_bytes(program)))
 }
 
 fn print_check(replay: Replay) -> audit.Report {
   book = read_rules(replay.rules)
   series = read_series(replay, book)
   program = compiler.compile(book)
-  print(listing.render(program, book))
+  print_listing(program, book)
   report = audit.check(program, book, series)
   print("\n{report.render()}")
   report

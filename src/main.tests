@@ -35,7 +35,7 @@ test "compile prints the update program and its memory" with scenarios {
   with_tool(() => {
     compiled = run_command("compile rules")
     expect compiled.exit_code == 0 and compiled.stdout.starts_with("Update program")
-    expect compiled.stdout.ends_with("Memory: 9 values\n")
+    expect compiled.stdout.ends_with("Memory: 9 values, which take 9 bytes on a station\n")
   })
 }
 

@@ -1,0 +1,168 @@
+// Writes an update program as C for a station, whose whole memory is one struct.
+import ./listing { describe, step_name }
+import ./program { Program, Wire }
+import ./reading { Threshold }
+import ./rulebook { Rulebook }
+import ./timer { Span }
+
+const helpers: Str = embed "station.c.txt"
+
+// An unsigned number that's `width` bytes wide, or a ring of that many bytes.
+type Storage = number(width: Int, initial: Text) | ring(bytes: Int)
+type Field { name: Text, storage: Storage }
+
+// The size of the struct, with any padding at its end.
+pub fn declared_bytes(program: Program) -> Int {
+  var bytes = 0, alignment = 1
+  for field in layout(program) {
+    bytes += field.storage.bytes()
+    alignment = max(alignment, field.storage.alignment())
+  }
+
+  bytes.round_up(alignment)
+}
+
+pub fn render(program: Program, book: Rulebook) -> Text {
+  fields = layout(program)
+  var lines = heading(program, book)
+  lines += ["", helpers, "struct tremor_monitor \{"]
+  lines += fields.map(field => "  {field.declaration()}")
+  lines += [
+    "};\n",
+    "_Static_assert(sizeof(struct tremor_monitor) <= {declared_bytes(program)}, \"larger than declared\");\n",
+    "void tremor_start(struct tremor_monitor *m) \{",
+  ]
+  lines += fields.map(field => "  {field.initialization()}")
+  lines += [
+    "}\n",
+    "void tremor_tick(struct tremor_monitor *m, const struct tremor_reading *in, uint8_t *out) \{",
+  ]
+  for at in 0..program.steps.size {
+    lines.push("  // {describe(program, at, book.sensors)}")
+    lines += statements(program, at).map(statement => "  {statement};")
+  }
+
+  lines.push("")
+  for at, wire in program.outputs { lines.push("  out[{at}] = {read_wire(program, wire)};") }
+  lines.push("}\n")
+  lines.join("\n")
+}
+
+fn heading(program: Program, book: Rulebook) -> List<Text> {
+  var lines: List<Text> = [
+    "// Written by `tremor compile --c`. Memory: {listing.memory(program, declared_bytes(program))}.",
+    "// Call tremor_start once, and then tremor_tick every {Duration.from_ms(book.tick_ms)}, even if no sensor answered.",
+  ]
+  for at, sensor in book.sensors { lines.push("//   in[{at}] is {sensor}") }
+  for at, rule in book.rules { lines.push("//   out[{at}] is {rule.name}") }
+  lines
+}
+
+// The widest fields come first, so that there's no padding between them.
+fn layout(program: Program) -> List<Field> {
+  var fields = List<Field>()
+  for at in 0..program.steps.size { fields += fields_of(program, at) }
+  fields.sorted_by(field => -field.storage.alignment())
+}
+
+fn fields_of(program: Program, at: Size) -> List<Field> {
+  name = step_name(program, at)
+  reach = program.reaches[at]
+  match program.steps[at] {
+    :timer(_) => [number("{name}_true", reach, initial: reach), number("{name}_possible", reach)]
+    :queue(_) => [
+      Field { name, storage: :ring((reach + 1).ceil_div(4)) },
+      number("{name}_newest", reach),
+    ]
+    :counter(_, span) => [number("{name}_trues", span), number("{name}_falses", span)]
+    :compare(_) | :both(_, _) | :within(_, _) | :ago(_, _) | :at_least(_, _, _) | :latch(_, _) => [
+      Field { name, storage: :number(1, "TREMOR_UNKNOWN") },
+    ]
+  }
+}
+
+fn number(name: Str, largest: Span, initial: Int = 0) -> Field {
+  width = if largest <= 0xff { 1 } else if largest <= 0xffff { 2 } else { 4 }
+  Field { name, storage: :number(width, "{initial}") }
+}
+
+fn Storage.bytes(self) -> Int {
+  match self {
+    :number(bytes, _) | :ring(bytes) => bytes
+  }
+}
+
+fn Storage.alignment(self) -> Int {
+  if self is :number(width, _) { width } else { 1 }
+}
+
+fn Field.declaration(self) -> Text {
+  match @storage {
+    :number(width, _) => "uint{8 * width}_t {@name};"
+    :ring(bytes) => "uint8_t {@name}[{bytes}];"
+  }
+}
+
+fn Field.initialization(self) -> Text {
+  match @storage {
+    :number(_, initial) => "m->{@name} = {initial};"
+    :ring(bytes) => "fill_unknown(m->{@name}, {bytes});"
+  }
+}
+
+fn statements(program: Program, at: Size) -> List<Text> {
+  own = member(program, at)
+  match program.steps[at] {
+    :compare(c) => {
+      holds = "in[{c.sensor}].level {c.relation.symbol} {literal(c.threshold)}"
+      ["{own} = if_present(in[{c.sensor}], {holds})"]
+    }
+    :both(a, b) => ["{own} = v_and({read_wire(program, a)}, {read_wire(program, b)})"]
+    :timer(a) => {
+      (source, limit) = (read_wire(program, a), program.reaches[at])
+      [
+        "{own}_true = next_age({own}_true, {limit}, {source} == TREMOR_TRUE)",
+        "{own}_possible = next_age({own}_possible, {limit}, {source} != TREMOR_FALSE)",
+      ]
+    }
+    :within(a, span) => {
+      timer = member(program, a)
+      ["{own} = judge({timer}_true < {span}, {timer}_possible < {span})"]
+    }
+    :queue(a) => ["{own}_newest = push({ring_arguments(program, at)}, {member(program, a)})"]
+    :ago(a, age) => ["{own} = ago({ring_arguments(program, a)}, {age})"]
+    :counter(a, span) => {
+      ring = ring_arguments(program, a)
+      [
+        "{own}_trues -= ago({ring}, {span}) == TREMOR_TRUE",
+        "{own}_falses -= ago({ring}, {span}) == TREMOR_FALSE",
+        "{own}_trues += ago({ring}, 0) == TREMOR_TRUE",
+        "{own}_falses += ago({ring}, 0) == TREMOR_FALSE",
+      ]
+    }
+    :at_least(a, needed, span) => {
+      counter = member(program, a)
+      ["{own} = judge({counter}_trues >= {needed}, {counter}_falses <= {span - needed})"]
+    }
+    :latch(held, anchor) => [
+      "{own} = v_or({read_wire(program, anchor)}, v_and({read_wire(program, held)}, {own}))",
+    ]
+  }
+}
+
+fn member(program: Program, at: Size) -> Text { "m->{step_name(program, at)}" }
+
+fn ring_arguments(program: Program, at: Size) -> Text {
+  "{member(program, at)}, {program.reaches[at]}, {member(program, at)}_newest"
+}
+
+fn read_wire(program: Program, wire: Wire) -> Text {
+  plain = member(program, wire.step)
+  if wire.is_negated { "v_not({plain})" } else { plain }
+}
+
+// Without a point or an exponent, C would read it as an integer, which may be too large.
+fn literal(threshold: Threshold) -> Text {
+  text = "{threshold.level()}"
+  if text.has('.') or text.has('e') { text } else { "{text}.0" }
+}
