@@ -1,0 +1,41 @@
+#!/usr/bin/env python3
+"""Runs $PROGRAM on a long recording, on very many rules and on the longest window."""
+import datetime
+import os
+import subprocess
+from pathlib import Path
+
+
+def tremor(*arguments):
+    command = [os.environ["PROGRAM"], *arguments]
+    return subprocess.run(command, stdout=subprocess.PIPE, text=True, check=True).stdout
+
+
+def write_series(minutes, level):
+    start = datetime.datetime(2027, 1, 1)
+    Path("series").write_text("time,x\n" + "".join(
+        f"{(start + datetime.timedelta(minutes=minute)).isoformat()}Z,{level(minute)}\n"
+        for minute in minutes))
+
+
+# A year with a week's outage. The last rule's anchor never holds, so its verdict depends on every
+# tick so far, and an evaluator that read them all again each time would take hours.
+write_series([m for m in range(525_600) if not 200_000 <= m < 210_080], lambda m: m // 700 % 9)
+Path("rules").write_text("""tick 1m sensor x
+rule unrest = x > 4 for 10m once since x < 1 for 1h
+rule restless = (x > 4 for 10d of 30d) 7d ago
+rule calm = x < 100 ever since x > 100
+""")
+report = tremor("check", "rules", "series")
+assert "of 525,600 ticks" in report and report.endswith("Passed.\n"), report
+assert tremor("run", "rules", "series").count("\n") == 1 + 525_600
+
+# Each name is used twice, so written out as a tree this would have 2^50,000 leaves.
+write_series(range(20), lambda m: m)
+Path("rules").write_text("tick 1m sensor x let c0 = x > 4\n" + "".join(
+    f"let c{n + 1} = c{n} or c{n} within 3m\n" for n in range(50_000)) + "rule r = c50000")
+assert tremor("check", "rules", "series").endswith("200,001 of 200,001 declared\nPassed.\n")
+assert "<= 200001," in tremor("compile", "--c", "rules")
+
+Path("rules").write_text("tick 1m sensor x rule r = x > 4 4294967295m ago")
+assert "4,294,967,299 values, which take 1,073,741,832 bytes" in tremor("compile", "rules")
