@@ -7,7 +7,10 @@
   `x > 1 or x <= 1` is unknown when x is missing, though any reading would make it true.
 - **What is "high for ten minutes since the last quiet spell"?** It may mean that this has happened
   at some time since then, or that it has held all along. The language has both, `once since` and
-  `ever since`, and refuses a bare `since`.
+  `ever since`, and refuses a bare `since`. In `p for 10m once since q`, the ten minutes have to end
+  after q, and may begin before it if p and q can hold together.
+- **Do stations mark a missed reading with a number, such as -999?** Every number is taken as a real
+  reading, so such marks have to be blanked first.
 
 ## Rules that must always hold
 1. At every tick, the monitor gives the same true, false or unknown verdict as the full history.
@@ -16,3 +19,15 @@
 3. The monitor never holds more values than the compiler declared.
 4. A part that is written twice is computed and stored once.
 5. The program that is printed is the program that was checked.
+
+## Other rules
+- A window is at most 4,294,967,295 ticks, since a station's counters have at most 32 bits.
+- Parentheses nest fewer than 500 deep.
+- A name is defined once, before it's used. It may have any letters, and can't be a keyword or `time`.
+- A rules file needs at least one `rule`. A `let` that no rule uses takes no memory.
+- Readings and thresholds are compared as 64-bit floats. An infinite one is refused.
+- A series needs at least one row, and a column for every declared sensor. Other columns are ignored.
+- A row that's off the ticks, repeated or out of order is refused, and never moved to a near tick.
+- A mistake in either file stops the command before it prints any verdict.
+- Times are printed in UTC.
+- `run` and `check` keep a queued verdict in a byte, where the C packs four into one.
