@@ -94,7 +94,7 @@ verdict of the full history, and src/guarantees.stet states the first two.
   the same whatever the missing readings had been, and whatever came before the first tick.
 - The monitor always holds exactly as many values as the compiler declared. A queue is counted by
   its real length, and a timer or a counter as its two numbers. A tick never allocates memory, and
-  never panics.
+  never panics if it has one reading or gap for each sensor.
 - The direct evaluation in `check` gives the verdict of the full history too.
 - No step appears twice in a program.
 

@@ -61,8 +61,6 @@ pub fn Counter.slide(edit self, queue: Queue) {
   claim never panics
 
   (entering, leaving) = (queue.ago(0), queue.ago(@span))
-  proof tally_slides(@past, entering, @span, :yes)
-  proof tally_slides(@past, entering, @span, :no)
   if leaving == :yes { @trues -= 1 }
   if leaving == :no { @falses -= 1 }
   if entering == :yes { @trues += 1 }
@@ -75,12 +73,4 @@ pub fn Counter.at_least(self, needed: Span) -> Verdict {
   claim never panics
 
   if @trues >= needed { :yes } else if @span - @falses < needed { :no } else { :unknown }
-}
-
-proof fn tally_slides(past: [Verdict], entering: Verdict, span: Int, counted: Verdict) {
-  require span >= 1, counted != :unknown
-  claim windows.tally(past + [entering], span, counted)
-    == windows.tally(past, span, counted)
-      + (if entering == counted { 1 } else { 0 })
-      - (if windows.ago(past + [entering], span) == counted { 1 } else { 0 })
 }

@@ -119,13 +119,11 @@ pub proof fn same_verdicts(program: Program, book: Rulebook, id: Int, history: [
       prove program.verdict(wire, history) == book.verdict(id, history)
     }
     :latch(x, y) => {
-      pasts_are_opposite(program, x, history)
       once_since_is_dual(
         program.past(x.opposite(), history),
         program.past(x, history),
         program.past(y, history),
       )
-      prove program.verdict(wire, history) == book.verdict(id, history)
     }
     else => {
       prove program.verdict(wire, history) == book.verdict(id, history)

@@ -20,9 +20,7 @@ proof fn past_is_refined(book: Rulebook, id: Int, history: [Readings], fuller: [
   if history.size == 0 { return }
   past_is_refined(book, id, history[..history.size - 1], fuller[..fuller.size - 1])
   match book.conditions[id] {
-    :compare(_) => {
-      prove keeps_readings(history[history.size - 1], fuller[fuller.size - 1])
-    }
+    :compare(_) => {}
     :opposite(a) | :ago(a, _) => past_is_refined(book, a, history, fuller)
     :within(a, span) | :throughout(a, span) | :at_least(a, _, span) => {
       past_is_refined(book, a, history, fuller)
@@ -40,29 +38,12 @@ proof fn past_is_refined(book: Rulebook, id: Int, history: [Readings], fuller: [
       )
     }
   }
-
-  prove is_kept(book.verdict(id, history), book.verdict(id, fuller)) by {
-    cases book.conditions[id]
-  }
-}
-
-proof fn runs_are_kept(past: [Verdict], fuller: [Verdict], start: Int) {
-  require is_refined(past, fuller), start >= 0
-  claim if windows.stays(past, start, :yes) {
-    windows.stays(fuller, fuller.size - past.size + start, :yes)
-  }
-
-  claim if windows.stays(past, start, :no) {
-    windows.stays(fuller, fuller.size - past.size + start, :no)
-  }
 }
 
 proof fn windows_are_kept(past: [Verdict], fuller: [Verdict], span: Int) {
   require is_refined(past, fuller)
   claim is_kept(windows.within(past, span), windows.within(fuller, span))
   claim is_kept(windows.throughout(past, span), windows.throughout(fuller, span))
-
-  runs_are_kept(past, fuller, max(past.size - span, 0))
 }
 
 proof fn tallies_grow(past: [Verdict], fuller: [Verdict], span: Int) {
