@@ -97,9 +97,8 @@ verdict of the full history, and src/guarantees.stet states the first two.
   never panics if it has one reading or gap for each sensor.
 - The direct evaluation in `check` gives the verdict of the full history too.
 - No step appears twice in a program.
-
-That the compiler finishes, with each step wired to a timer or a queue that's long enough, isn't
-proved. The wiring is checked on every compile.
+- The compiler always finishes, unless memory runs out, with each step wired to earlier steps of the
+  right kinds, and each timer and queue long enough for the windows that read it.
 
 These are only tested: the tables for `not`, `and`, `or` and the four comparisons, which the proofs
 share with the code; reading rules and series, including finding the ticks that have no row; that

@@ -1,5 +1,5 @@
 // Lowers a rulebook to timers, queues, counters and latches, and shares the parts that repeat.
-part proofs/compiler
+part proofs/compiler, proofs/wiring
 
 import ./program { Program, Step, Wire }
 import ./reading { Comparison, Readings }
@@ -11,6 +11,10 @@ import ./windows
 pub fn compile(book: Rulebook) -> Program {
   claim is_translation(result, book)
 
+  // Every rulebook compiles. In particular, its wiring always passes Program's `where`.
+  claim never panics
+  claim terminates
+
   // No step appears twice.
   claim every j in 0..result.steps.size {
     every i in 0..j { result.steps[i] != result.steps[j] }
@@ -20,6 +24,12 @@ pub fn compile(book: Rulebook) -> Program {
   var builder = Builder {}, wires = List<Wire?>()
   for id, condition in book.conditions {
     invariant wires.size == id
+    invariant is_wired(builder.steps, book.sensors.size)
+    invariant every done in 0..id { (wires[done] is not none) == is_needed[done] }
+    invariant every wire in wires {
+      if wire is some(w) { is_readable(builder.steps, w.step) }
+    }
+
     invariant every done in 0..id {
       if wires[done] is some(w) { has_shape(builder.steps, wires, book.conditions[done], w) }
     }
@@ -55,9 +65,27 @@ pub fn compile(book: Rulebook) -> Program {
 
 // A `let` that no rule uses mustn't cost the station any memory.
 fn find_needed(book: Rulebook) -> List<Bool> {
+  claim result.size == book.conditions.size
+  claim every rule in book.rules { result[rule.condition] }
+  claim every id, condition in book.conditions {
+    if result[id] { has_operands(result, condition) }
+  }
+
   var is_needed = List.filled(book.conditions.size, false)
-  for rule in book.rules { is_needed[rule.condition] = true }
+  for at, rule in book.rules {
+    invariant is_needed.size == book.conditions.size
+    invariant every done in 0..at { is_needed[book.rules[done].condition] }
+
+    is_needed[rule.condition] = true
+  }
+
   for id, condition in reverse book.conditions {
+    invariant is_needed.size == book.conditions.size
+    invariant every rule in book.rules { is_needed[rule.condition] }
+    invariant every done in id..book.conditions.size {
+      if is_needed[done] { has_operands(is_needed, book.conditions[done]) }
+    }
+
     if not is_needed[id] { continue }
     match condition {
       :compare(_) => {}
@@ -74,8 +102,14 @@ fn find_needed(book: Rulebook) -> List<Bool> {
 }
 
 fn find_reaches(steps: [Step]) -> List<Span> {
+  claim result.size == steps.size
+  claim every step in steps { is_in_reach(step, result) }
+
   var reaches: List<Span> = List.filled(steps.size, 1)
-  for step in steps {
+  for at, step in steps {
+    invariant reaches.size == steps.size
+    invariant every done in 0..at { is_in_reach(steps[done], reaches) }
+
     if step is :within(store, span) | :ago(store, span) | :counter(store, span) {
       reaches[store] = max(reaches[store], span)
     }
@@ -91,6 +125,7 @@ type Builder { steps: List<Step> = [], positions: Map<Step, Size> = Map() }
 // Returns the step's position, and adds it only if it's new.
 fn Builder.share(edit self, step: Step) -> Size {
   claim (old @steps).is_prefix_of(@steps) and result < @steps.size and @steps[result] == step
+  claim @steps == old @steps or @steps == old @steps + [step]
 
   if @positions.get(step) is some(at) { return at }
   @positions[step] = @steps.size
@@ -101,10 +136,16 @@ fn Builder.share(edit self, step: Step) -> Size {
 // Half of the operators are the opposite of another on opposite operands, and share its steps.
 fn Builder.lower(edit self, condition: Condition, wires: [Wire?]) -> Wire {
   proved require every wire in wires {
-    if wire is some(w) { w.step < @steps.size }
+    if wire is some(w) { is_readable(@steps, w.step) }
   }
 
   claim (old @steps).is_prefix_of(@steps) and has_shape(@steps, wires, condition, result)
+  claim is_readable(@steps, result.step)
+  claim every sensors: Size {
+    if is_wired(old @steps, sensors) and (if condition is :compare(c) { c.sensor < sensors }) {
+      is_wired(@steps, sensors)
+    }
+  }
 
   match condition {
     :compare(comparison) => @compare(comparison)
