@@ -29,5 +29,5 @@
 - A series needs at least one row, and a column for every declared sensor. Other columns are ignored.
 - A row that's off the ticks, repeated or out of order is refused, and never moved to a near tick.
 - A mistake in either file stops the command before it prints any verdict.
-- Times are printed in UTC.
+- Times are read to the microsecond, and printed in UTC. A leap second is read as the one after it.
 - `run` and `check` keep a queued verdict in a byte, where the C packs four into one.

@@ -87,7 +87,7 @@ C program's one struct, and leave out its code, its stack and the current readin
 ## What's proved
 
 These hold for all parsed rules and all histories. src/windows.stet and src/rulebook.stet define the
-verdict of the full history, and src/guarantees.stet states the first two.
+verdict of the full history, and src/playback.stet states the first two.
 
 - At every tick, the compiled monitor gives the same verdict as the full history.
 - A missing reading never counts as a quiet one. If the monitor says true or false, it would say
@@ -101,7 +101,7 @@ verdict of the full history, and src/guarantees.stet states the first two.
   right kinds, and each timer and queue long enough for the windows that read it.
 
 These are only tested: the tables for `not`, `and`, `or` and the four comparisons, which the proofs
-share with the code; reading rules and series, including finding the ticks that have no row; that
+share with the code; reading rules, and the cells of a series; that
 different spellings of one condition are shared; and all that's printed. `check` runs the update
 program itself, and not the C. The C is tested against the proved monitor on random rules, and a C
 compiler checks its size in bytes whenever it's built.

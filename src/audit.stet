@@ -1,7 +1,7 @@
 // Replays a recording through a monitor and through direct evaluation, and compares the two.
 import time
 import ./direct { Evaluator }
-import ./monitor { Monitor }
+import ./playback { Playback }
 import ./program { Program }
 import ./recording { Recording }
 import ./rulebook { Rulebook }
@@ -22,22 +22,22 @@ pub type Report {
 }
 
 pub fn check(program: Program, book: Rulebook, series: Recording) -> Report {
-  var monitor = Monitor(program), evaluator = Evaluator(book)
+  var playback = Playback(program, series), evaluator = Evaluator(book)
   var report = Report {
     tallies: book.rules.map(rule => Tally { rule: rule.name }),
     declared: program.declared_values(),
-    most_held: monitor.held_values(),
+    most_held: playback.monitor.held_values(),
   }
 
-  series.each_tick((moment, readings) => {
-    monitor.tick(readings)
-    evaluator.tick(readings)
+  while playback.advance() {
+    evaluator.tick(playback.readings())
     report.ticks += 1
-    report.most_held = max(report.most_held, monitor.held_values())
+    report.most_held = max(report.most_held, playback.monitor.held_values())
+    moment = playback.moment()
     for rule in 0..book.rules.size {
-      report.compare(moment, rule, monitor.verdict(rule), evaluator.verdict(rule))
+      report.compare(moment, rule, playback.verdict(rule), evaluator.verdict(rule))
     }
-  })
+  }
 
   report
 }

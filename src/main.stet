@@ -6,8 +6,8 @@ import time
 import ./audit
 import ./compiler
 import ./listing
-import ./monitor { Monitor }
 import ./parser
+import ./playback { Playback }
 import ./program { Program }
 import ./recording { Recording }
 import ./rulebook { Rulebook }
@@ -80,15 +80,14 @@ fn print_check(replay: Replay) -> audit.Report {
 fn print_verdicts(replay: Replay) {
   book = read_rules(replay.rules)
   series = read_series(replay, book)
-  var monitor = Monitor(compiler.compile(book))
+  var playback = Playback(compiler.compile(book), series)
   io.with_stdout(add => {
     add("time,{book.rules.map(rule => rule.name).join(",")}\n")
-    series.each_tick((moment, readings) => {
-      monitor.tick(readings)
-      add("{time.Timestamp.of(moment)}")
-      for rule in 0..book.rules.size { add(",{monitor.verdict(rule).word}") }
+    while playback.advance() {
+      add("{time.Timestamp.of(playback.moment())}")
+      for rule in 0..book.rules.size { add(",{playback.verdict(rule).word}") }
       add("\n")
-    })
+    }
   })
 }
 

@@ -6,72 +6,126 @@ import ./rulebook { Rulebook, TickMs }
 
 pub data Mistake { line: Int, message: Text }
 
-type Row { moment: Moment, readings: Readings }
+// `tick` counts from the first row.
+pub data Row { tick: Size, readings: Readings }
 
-// The rows are in order, and a whole number of ticks apart.
-pub type Recording { tick_ms: TickMs, sensor_count: Size, rows: List<Row> }
+pub type Recording {
+  pub readonly start: Moment,
+  pub readonly tick_ms: TickMs,
+  pub readonly sensor_count: Size,
+  pub readonly rows: List<Row>,
+  pub readonly silence: Readings,  // The readings of a tick that has no row.
+}
+  claim @rows.size > 0 and @rows[0].tick == 0
+  // The rows are in order, and no tick has two.
+  claim every j in 0..@rows.size {
+    every i in 0..j { @rows[i].tick < @rows[j].tick }
+  }
+  claim every row in @rows { row.readings.size == @sensor_count }
+  claim @silence.size == @sensor_count and every reading in @silence { reading is none }
+  // The last row's time is a Moment, so working out a tick's time never reaches the clock's limit.
+  claim @micros_at(@rows[@rows.size - 1].tick) <= 1 << 59
+
+table Misplaced | message: Str {
+  not_later     | "this time isn't later than the one before it"
+  off_the_ticks | "this time isn't a whole number of ticks after the one before it"
+  too_far       | "this time is far from the one before it; if that's right, raise --max-gap"
+}
+
+fn Recording.new(start: Moment, tick_ms: TickMs, take readings: Readings) -> Recording {
+  sensor_count = readings.size
+  silence: Readings = List.filled(sensor_count, none)
+  Recording { start, tick_ms, sensor_count, rows: [Row { tick: 0, readings }], silence }
+}
+
+fn Recording.add_row(edit self, moment: Moment, take readings: Readings, max_gap: Duration) {
+  require readings.size == @sensor_count
+
+  spec gap_micros = moment.micros() - (old self).micros_at((old self).last_tick())
+
+  // A row is accepted just when it's later than the last by whole ticks, and not by too many.
+  claim succeeds == (0 < gap_micros <= max_gap.micros() and gap_micros % (1000 * @tick_ms) == 0)
+
+  // It's kept at exactly its own time, and never moved to a near tick.
+  claim if succeeds {
+    identical(@rows, old @rows + [Row { tick: @last_tick(), readings: old readings }])
+      and @micros_at(@last_tick()) == moment.micros()
+  }
+
+  claim @start == old @start and @tick_ms == old @tick_ms and @sensor_count == old @sensor_count
+
+  gap = moment - @moment_at(@last_tick())
+  if gap <= 0s { fail Misplaced.not_later }
+  if gap.micros() % 1000 != 0 or gap.ms() % @tick_ms != 0 { fail Misplaced.off_the_ticks }
+
+  // A clock that was reset to 1970 would otherwise fill the memory with missed ticks.
+  if gap > max_gap { fail Misplaced.too_far }
+  @rows.push(Row { tick: @last_tick() + gap.ms() / @tick_ms, readings })
+}
+
+pub fn Recording.last_tick(self) -> Size { @rows[@rows.size - 1].tick }
+
+pub fn Recording.moment_at(self, tick: Size) -> Moment {
+  claim if tick <= @last_tick() { result.micros() == @micros_at(tick) }
+
+  @start + Duration.from_ms(@tick_ms) * tick
+}
+
+// A tick's exact time, which isn't limited to the range of a Moment.
+pub spec fn Recording.micros_at(self, tick: Int) -> Int { @start.micros() + 1000 * @tick_ms * tick }
+
+// The readings of the first `ticks` ticks.
+pub spec fn Recording.history(self, ticks: Int) -> [Readings] {
+  claim result.size == max(ticks, 0)
+
+  if ticks <= 0 { [] } else { @history(ticks - 1) + [@readings_at(ticks - 1)] }
+}
+
+// A tick with no row was missed by every sensor.
+pub spec fn Recording.readings_at(self, tick: Int) -> Readings {
+  if @rows.find_where(row => row.tick == tick) is some(at) { @rows[at].readings } else { @silence }
+}
 
 pub fn read(text: Str, book: Rulebook, max_gap: Duration) -> Recording {
-  rows = read_rows(text, book, max_gap) catch csv.ParseError(e) {
+  claim if succeeds {
+    result.tick_ms == book.tick_ms and result.sensor_count == book.sensors.size
+  }
+
+  read_rows(text, book, max_gap) catch csv.ParseError(e) {
     fail Mistake { line: e.line, message: "{e.kind.message()}" }
   }
-
-  Recording { tick_ms: book.tick_ms, sensor_count: book.sensors.size, rows }
 }
 
-// Visits every tick from the first row to the last. A tick with no row was missed by every sensor.
-pub fn Recording.each_tick<E>(self, visit: fn(Moment, Readings) fails E) {
-  first = @rows.first() else return
-  tick = Duration.from_ms(@tick_ms)
-  silence: Readings = List.filled(@sensor_count, none)
-  var moment = first.moment
-  for row in @rows {
-    while moment < row.moment {
-      visit(moment, silence)
-      moment += tick
-    }
-
-    visit(moment, row.readings)
-    moment += tick
-  }
-}
-
-fn read_rows(text: Str, book: Rulebook, max_gap: Duration) -> List<Row> {
-  var reader = csv.named_reader(text, ','), rows = List<Row>()
+fn read_rows(text: Str, book: Rulebook, max_gap: Duration) -> Recording {
+  var reader = csv.named_reader(text, ',')
   reader.rename_columns(name => name.trim())
   time_column = find_column(reader, "time")
   sensor_columns = book.sensors.map(name => find_column(reader, name))
-  while reader.next() {
-    moment = time.parse(reader.row[time_column].trim())
-      else fail mistake(reader, "expected a time such as 2027-01-07T12:00:00Z")
-    if rows.last() is some(last)
-        and gap_problem(moment - last.moment, book.tick_ms, max_gap) is some(problem) {
-      fail mistake(reader, problem)
-    }
-
-    rows.push(Row { moment, readings: sensor_columns.map(column => read_level(reader, column)) })
-  }
 
   // A check of no ticks would pass, and show nothing.
-  if rows.is_empty() {
+  if not reader.next() {
     fail Mistake { line: 1, message: "there are no rows below the header" }
   }
 
-  rows
+  start = read_moment(reader, time_column)
+  var series = Recording(start, book.tick_ms, read_levels(reader, sensor_columns))
+  while reader.next() {
+    moment = read_moment(reader, time_column)
+    series.add_row(moment, read_levels(reader, sensor_columns), max_gap) catch Misplaced(problem) {
+      fail mistake(reader, problem.message)
+    }
+  }
+
+  series
 }
 
-fn gap_problem(gap: Duration, tick_ms: TickMs, max_gap: Duration) -> Text? {
-  if gap <= 0s { return "this time isn't later than the one before it" }
-  if gap.micros() % 1000 != 0 or gap.ms() % tick_ms != 0 {
-    return "this time isn't a whole number of ticks after the one before it"
-  }
+fn read_moment(reader: csv.Reader, column: Size) -> Moment {
+  time.parse(reader.row[column].trim())
+    else fail mistake(reader, "expected a time such as 2027-01-07T12:00:00Z")
+}
 
-  // A clock that was reset to 1970 would otherwise fill the memory with missed ticks.
-  if gap > max_gap {
-    return "this time is far from the one before it; if that's right, raise --max-gap"
-  }
-
-  none
+fn read_levels(reader: csv.Reader, columns: [Size]) -> Readings {
+  columns.map(column => read_level(reader, column))
 }
 
 fn read_level(reader: csv.Reader, column: Size) -> Level? {

@@ -1,14 +1,17 @@
+import ./compiler
 import ./parser
+import ./playback { Playback }
 
 // Lists each tick as its second and its readings of x and y, or else gives the mistake.
 fn ticks(text: Str, tick: Str = "10s") -> Text {
   book = parser.parse("tick {tick} sensor x, y rule r = x > 0")
   recording = read(text, book, 1m) catch e { return "{e.line}: {e.message}" }
-  var parts = List<Text>()
-  recording.each_tick((moment, readings) => {
-    levels = readings.map(reading => if reading is some(level) { "{level}" } else { "-" })
-    parts.push("{moment.seconds()}s {levels.join(" ")}")
-  })
+  var playback = Playback(compiler.compile(book), recording), parts = List<Text>()
+  while playback.advance() {
+    levels =
+      playback.readings().map(reading => if reading is some(level) { "{level}" } else { "-" })
+    parts.push("{playback.moment().seconds()}s {levels.join(" ")}")
+  }
 
   parts.join(", ")
 }
@@ -27,6 +30,40 @@ test "blank cells, NA, NaN and absent rows are missing readings" {
 test "times may have offsets and fractions" {
   expect ticks("time,x,y\n{at(0)},1,1\n1970-01-01T01:00:00.5+01:00,2,2", "250ms")
     == "0s 1 1, 0s - -, 0s 2 2"
+}
+
+test "a time is read to the microsecond, and a leap second as the one after it" {
+  expect ticks("time,x,y\n{at(0)},1,1\n1970-01-01T00:00:10.0000009Z,2,2") == "0s 1 1, 10s 2 2"
+  expect ticks("time,x,y\n1972-06-30T23:59:50Z,1,1\n1972-06-30T23:59:60Z,2,2")
+    == "78796790s 1 1, 78796800s 2 2"
+}
+
+table Cell      | text: Str | shown: Str {
+  blank         | ""        | "-"
+  spaces        | "  "      | "-"
+  quoted_blank  | `""`      | "-"
+  not_available | "Na"      | "-"
+  not_a_number  | " NAN"    | "-"
+  zero          | "0"       | "0"
+  quoted_level  | `"-2.50"` | "-2.5"
+}
+
+// With five absent rows after it, a row is exactly the largest gap from the next.
+type Absences = Int where 0 <= it <= 5
+
+test "each tick has its own row's cells, or else no readings" (
+  start: i32,
+  rows: List<(Cell, Cell, Absences)>,
+) {
+  var text = "y,time,x\n", expected = "", second = Int(start)
+  for (x, y, absences) in rows {
+    text += "{y.text},{at(second)},{x.text}\n"
+    expected += "{second}s {x.shown} {y.shown}, "
+    for absent in 1..=absences { expected += "{second + 10 * absent}s - -, " }
+    second += 10 * (absences + 1)
+  }
+
+  expect ticks("{text}8,{at(second)},7") == "{expected}{second}s 7 8"
 }
 
 test "the longest tick doesn't overflow the clock" {

@@ -1,5 +1,21 @@
 // Why a gap decides nothing: when an operator learns more, it never takes back a true or a false.
-part of guarantees
+part of playback
+
+// `fuller` has every reading that `history` has. It may also have any readings at all in place of
+// the missing ones, and any number of ticks before the first.
+spec fn fills_in(history: [Readings], fuller: [Readings]) -> Bool {
+  earlier = fuller.size - history.size
+  earlier >= 0
+    and every tick, readings in history { keeps_readings(readings, fuller[earlier + tick]) }
+}
+
+proof fn history_has_each_tick(series: Recording, ticks: Int) {
+  claim every tick in 0..ticks {
+    identical(series.history(ticks)[tick], series.readings_at(tick))
+  }
+
+  if ticks > 0 { history_has_each_tick(series, ticks - 1) }
+}
 
 spec fn is_kept(verdict: Verdict, fuller: Verdict) -> Bool {
   verdict == :unknown or verdict == fuller

@@ -1,6 +1,7 @@
 // Compares the monitor and the direct evaluator with a slow model of README.md's table. The model
 // reaches them only through the text of a rule, so this covers the parser too.
 import random
+import time
 import ./direct { Evaluator }
 import ./parser
 
@@ -85,6 +86,18 @@ fn random_history(edit rng: random.Rng) -> List<Readings> {
   history
 }
 
+// Reads the history back from CSV. A tick with no readings gets no row, except at either end.
+fn recorded(history: [Readings], book: Rulebook) -> Recording {
+  var text = "time,s0,s1"
+  for tick, readings in history {
+    if 0 < tick < history.size - 1 and readings.all(reading => reading is none) { continue }
+    cells = readings.map(reading => if reading is some(level) { "{level}" } else { "" })
+    text += "\n{time.format(Moment.from_seconds(60 * tick))},{cells.join(",")}"
+  }
+
+  recording.read(text, book, 1h)
+}
+
 test "nested rules that share parts agree with the model at every tick" (seed: u32) {
   var rng = random.new(seed)
   history = random_history(edit rng)
@@ -96,21 +109,27 @@ test "nested rules that share parts agree with the model at every tick" (seed: u
 
   book = parser.parse(text)
   program = compiler.compile(book)
-  var monitor = Monitor(program), evaluator = Evaluator(book)
+  series = recorded(history, book)
+  var playback = Playback(program, series), evaluator = Evaluator(book)
   for tick, readings in history {
-    monitor.tick(readings)
+    expect playback.advance()
     evaluator.tick(readings)
-    expect monitor.held_values() == program.declared_values()
+    expect playback.monitor.held_values() == program.declared_values()
     for rule, model in models {
       expected = verdict_of_rank[model.at(tick)]
-      expect monitor.verdict(rule) == expected and evaluator.verdict(rule) == expected
+      expect playback.verdict(rule) == expected and evaluator.verdict(rule) == expected
     }
   }
+
+  expect not playback.advance()
 }
 
 test "a station that has heard nothing says unknown to every rule" (seed: u32) {
   var rng = random.new(seed)
   silence: List<Readings> = List.filled(30, [none, none])
   book = parser.parse("tick 1m sensor s0, s1 rule r = {random_model(edit rng, [], 3).text}")
-  expect monitored(book, silence, 0) == :unknown
+  series = recorded(silence, book)
+  var playback = Playback(compiler.compile(book), series)
+  while playback.advance() { expect playback.verdict(0) == :unknown }
+  expect playback.ticks == 30
 }
