@@ -1,8 +1,10 @@
 // Replays a recording through a monitor and through direct evaluation, and compares the two.
 import time
+import ./compiler { is_translation }
 import ./direct { Evaluator }
 import ./playback { Playback }
 import ./program { Program }
+import ./reading { Readings }
 import ./recording { Recording }
 import ./rulebook { Rulebook }
 import ./verdict { Verdict }
@@ -22,6 +24,13 @@ pub type Report {
 }
 
 pub fn check(program: Program, book: Rulebook, series: Recording) -> Report {
+  // It finds no difference just when there's none, in any rule at any tick.
+  claim (result.differences == 0) == agree_until(series.last_tick() + 1, program, book, series)
+  claim result.ticks == series.last_tick() + 1
+
+  // What the compiler made of these rules always passes.
+  claim if is_translation(program, book) { result.has_passed() }
+
   var playback = Playback(program, series), evaluator = Evaluator(book)
   var report = Report {
     tallies: book.rules.map(rule => Tally { rule: rule.name }),
@@ -30,16 +39,60 @@ pub fn check(program: Program, book: Rulebook, series: Recording) -> Report {
   }
 
   while playback.advance() {
+    invariant identical(playback.series, series) and identical(playback.monitor.program, program)
+    invariant identical(evaluator.book, book)
+      and identical(evaluator.history, playback.monitor.history)
+    invariant report.ticks == playback.ticks and report.most_held == report.declared
+    invariant (report.differences == 0) == agree_until(playback.ticks, program, book, series)
+
     evaluator.tick(playback.readings())
-    report.ticks += 1
-    report.most_held = max(report.most_held, playback.monitor.held_values())
-    moment = playback.moment()
-    for rule in 0..book.rules.size {
-      report.compare(moment, rule, playback.verdict(rule), evaluator.verdict(rule))
-    }
+    report.add_tick(playback, evaluator)
   }
 
+  proof translations_agree(playback.ticks, program, book, series)
   report
+}
+
+pub spec fn agree_until(ticks: Int, program: Program, book: Rulebook, series: Recording) -> Bool {
+  ticks <= 0
+    or (agree_until(ticks - 1, program, book, series)
+      and agree(program, book, series.history(ticks)))
+}
+
+pub spec fn agree(program: Program, book: Rulebook, history: [Readings]) -> Bool {
+  every at, rule in book.rules {
+    program.outputs.get(at) is some(wire)
+      and program.verdict(wire, history) == book.verdict(rule.condition, history)
+  }
+}
+
+proof fn translations_agree(ticks: Int, program: Program, book: Rulebook, series: Recording) {
+  claim if is_translation(program, book) { agree_until(ticks, program, book, series) }
+
+  if ticks <= 0 or not is_translation(program, book) { return }
+  translations_agree(ticks - 1, program, book, series)
+  history = series.history(ticks)
+  prove every at, rule in book.rules {
+    program.verdict(program.outputs[at], history) == book.verdict(rule.condition, history)
+  } by {
+    compiler.same_verdicts(program, book, rule.condition, history)
+  }
+}
+
+fn Report.add_tick(edit self, playback: Playback, evaluator: Evaluator) {
+  proved require identical(evaluator.history, playback.monitor.history)
+  claim (@differences == 0)
+    == (old @differences == 0
+      and agree(playback.monitor.program, evaluator.book, evaluator.history))
+  claim @ticks == old @ticks + 1 and @declared == old @declared
+  claim if playback.monitor.held_values() returns held { @most_held == max(old @most_held, held) }
+
+  @ticks += 1
+  @most_held = max(@most_held, playback.monitor.held_values())
+  moment = playback.moment()
+  for rule in 0..evaluator.book.rules.size {
+    @compare(moment, rule, playback.verdict(rule), evaluator.verdict(rule))
+  }
 }
 
 fn Report.compare(edit self, moment: Moment, rule: Size, monitored: Verdict, direct: Verdict) {
