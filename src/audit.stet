@@ -85,7 +85,9 @@ fn Report.add_tick(edit self, playback: Playback, evaluator: Evaluator) {
     == (old @differences == 0
       and agree(playback.monitor.program, evaluator.book, evaluator.history))
   claim @ticks == old @ticks + 1 and @declared == old @declared
-  claim if playback.monitor.held_values() returns held { @most_held == max(old @most_held, held) }
+  claim if playback.monitor.program.declared_values() returns declared {
+    @most_held == max(old @most_held, declared)
+  }
 
   @ticks += 1
   @most_held = max(@most_held, playback.monitor.held_values())

@@ -2,16 +2,15 @@
 import cli
 import io
 import system
-import time
 import ./audit
 import ./compiler
 import ./listing
 import ./parser
-import ./playback { Playback }
 import ./program { Program }
 import ./recording { Recording }
 import ./rulebook { Rulebook }
 import ./station
+import ./timeline
 
 // Compiles rules about recent sensor history into monitors with fixed memory.
 type Command =
@@ -79,16 +78,7 @@ fn print_check(replay: Replay) -> audit.Report {
 
 fn print_verdicts(replay: Replay) {
   book = read_rules(replay.rules)
-  series = read_series(replay, book)
-  var playback = Playback(compiler.compile(book), series)
-  io.with_stdout(add => {
-    add("time,{book.rules.map(rule => rule.name).join(",")}\n")
-    while playback.advance() {
-      add("{time.Timestamp.of(playback.moment())}")
-      for rule in 0..book.rules.size { add(",{playback.verdict(rule).word}") }
-      add("\n")
-    }
-  })
+  timeline.print(book, read_series(replay, book))
 }
 
 fn print(text: Str) { io.with_stdout(add => add(text)) }

@@ -1,4 +1,5 @@
 // These tests run the real main on a simulated machine.
+import time
 import server/scenarios { CommandResult, run_command, write_file }
 
 const sample_rules = """
@@ -60,6 +61,16 @@ test "run prints a row for each tick, even one that was missed" with scenarios {
     """
   with_tool(() => {
     expect run_command("run rules series") == CommandResult { stdout: "{expected}\n" }
+  })
+}
+
+test "a long outage is unknown to its end, over several batches of output" with scenarios {
+  stamps = List.filled_by(4000, minute => "{time.Timestamp.of(Moment.from_seconds(60 * minute))}")
+  rows = stamps.map(stamp => "{stamp},unknown,unknown\n")
+  with_tool(() => {
+    write_file("series", "time,tremor\n{stamps[0]},0\n{stamps[3999]},0")
+    expect run_command("run rules series")
+      == CommandResult { stdout: "time,quiet_spell,unrest\n{rows.join("")}" }
   })
 }
 

@@ -30,5 +30,10 @@ expect_text out Passed.
 expect_exit 2 "$PROGRAM" run rules missing
 expect_text err 'no such file or folder'
 
+if [ -w /dev/full ]; then
+  expect_exit 2 sh -c '"$PROGRAM" run rules series > /dev/full'
+  expect_text err 'the disk is full'
+fi
+
 expect_exit 0 "$PROGRAM" --help
 expect_text out usage
