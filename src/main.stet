@@ -3,7 +3,7 @@ import cli
 import io
 import system
 import ./audit
-import ./compiler
+import ./compiler { is_translation }
 import ./listing
 import ./parser
 import ./program { Program }
@@ -35,6 +35,35 @@ Replay is cli.Cli { rules as "RULES", series as "SERIES" }
 
 type BadInput { message: Text }
 
+// A program is only printed if it was compiled from the rules that were read.
+claim before listing.render(program, book, bytes) {
+  is_from_the_rules(program, book) and bytes == station.declared_bytes(program)
+}
+
+claim before station.render(program, book) { is_from_the_rules(program, book) }
+
+// The program that is checked is the one that was printed.
+claim before audit.check(program, book, series) {
+  is_from_the_rules(program, book)
+    and was_read(series)
+    and last print_listing(printed, _) returned _
+    and identical(printed, program)
+}
+
+claim before timeline.print(book, series) { was_parsed(book) and was_read(series) }
+
+spec fn is_from_the_rules(program: Program, book: Rulebook) -> Bool {
+  was_parsed(book) and is_translation(program, book)
+}
+
+spec fn was_parsed(book: Rulebook) -> Bool {
+  last parser.parse returned parsed and identical(parsed, book)
+}
+
+spec fn was_read(series: Recording) -> Bool {
+  last recording.read returned recorded and identical(recorded, series)
+}
+
 fn main() -> u8 {
   command = cli.read<Command>("tremor") catch e { return cli.report(e) }
   perform(command) catch e {
@@ -63,6 +92,12 @@ fn print_program(options: Compile) {
 }
 
 fn print_listing(program: Program, book: Rulebook) {
+  claim if succeeds {
+    any listing.render(shown, _, _) returned text {
+      identical(shown, program) and io.printed() == text.bytes
+    }
+  }
+
   print(listing.render(program, book, station.declared_bytes(program)))
 }
 
