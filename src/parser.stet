@@ -40,8 +40,25 @@ type Parser {
   lets: List<Named> = [],
   rules: List<Named> = [],
 }
+  // What has been read so far would make a valid Rulebook.
+  claim every id, condition in @conditions { condition.is_valid_at(id) }
+  claim every condition in @conditions {
+    if condition is :compare(c) { c.sensor < @sensors.size }
+  }
+  claim every named in @lets { named.condition < @conditions.size }
+  claim every rule in @rules { rule.condition < @conditions.size }
+  claim every _, meaning in @names {
+    match meaning {
+      :sensor(sensor) => sensor < @sensors.size
+      :condition(id) => id < @conditions.size
+    }
+  }
+  claim every method { old @conditions.size <= @conditions.size }
 
 pub fn parse(text: Str) -> Rulebook {
+  // Any text is either refused, or read as a valid Rulebook.
+  claim never panics except ["deep recursion"]
+
   var input = scan.new(text.trim_prefix("\u{feff}"), scan.Comments { line: "#" })
   if not eat_keyword(edit input, "tick") {
     fail error_ahead(input, "expected the time between readings first, as in `tick 1m`")
@@ -98,6 +115,7 @@ fn Parser.new_name(edit self) -> Text {
 
 fn Parser.condition(edit self) -> Id {
   max_depth 500  // This only keeps the parser within its stack.
+  claim if succeeds { result < @conditions.size }
 
   var left = @conjunction()
   while @eat("or") {
@@ -109,6 +127,8 @@ fn Parser.condition(edit self) -> Id {
 }
 
 fn Parser.conjunction(edit self) -> Id {
+  claim if succeeds { result < @conditions.size }
+
   var left = @since()
   while @eat("and") {
     right = @since()
@@ -119,6 +139,8 @@ fn Parser.conjunction(edit self) -> Id {
 }
 
 fn Parser.since(edit self) -> Id {
+  claim if succeeds { result < @conditions.size }
+
   left = @term()
   if next_word(@input) == "since" {
     fail error_ahead(
@@ -139,6 +161,8 @@ fn Parser.since(edit self) -> Id {
 }
 
 fn Parser.term(edit self) -> Id {
+  claim if succeeds { result < @conditions.size }
+
   if @eat("not") {
     operand = @atom()
 
@@ -156,6 +180,10 @@ fn Parser.term(edit self) -> Id {
 }
 
 fn Parser.window(edit self, operand: Id) -> Condition? {
+  claim if succeeds and result is some(window) {
+    window.is_valid_at(operand + 1) and window is not :compare(_)
+  }
+
   if @eat("within") { return :within(operand, @span()) }
   if @eat("for") {
     needed = @span()
@@ -176,6 +204,8 @@ fn Parser.window(edit self, operand: Id) -> Condition? {
 }
 
 fn Parser.atom(edit self) -> Id {
+  claim if succeeds { result < @conditions.size }
+
   if @input.eat_token("(") {
     id = @condition()
     @input.expect_token(")")
@@ -195,6 +225,8 @@ fn Parser.atom(edit self) -> Id {
 }
 
 fn Parser.comparison(edit self, sensor: Size) -> Id {
+  proved require sensor < @sensors.size
+
   for relation in Relation.all {
     if not @input.eat_token(relation.symbol) { continue }
     (start, token) = eat_token(edit @input, is_number_char)
@@ -217,6 +249,9 @@ fn Parser.span(edit self) -> Span {
 }
 
 fn Parser.add(edit self, condition: Condition) -> Id {
+  proved require condition.is_valid_at(@conditions.size)
+  proved require if condition is :compare(c) { c.sensor < @sensors.size }
+
   @conditions.push(condition)
   @conditions.size - 1
 }

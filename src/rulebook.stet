@@ -45,6 +45,7 @@ pub data Rulebook {
     every condition in conditions {
       if condition is :compare(c) { c.sensor < sensors.size }
     },
+    every named in lets { named.condition < conditions.size },
     every rule in rules { rule.condition < conditions.size }
 
 // The verdict that the full history gives a condition at its last tick.
