@@ -24,6 +24,7 @@
 - A window is at most 4,294,967,295 ticks, since a station's counters have at most 32 bits.
 - Parentheses nest fewer than 500 deep.
 - A name is defined once, before it's used. It may have any letters, and can't be a keyword or `time`.
+- A listing writes `sensor timer1 < 5` for a sensor that's named like a step.
 - A rules file needs at least one `rule`. A `let` that no rule uses takes no memory.
 - Readings and thresholds are compared as 64-bit floats. An infinite one is refused.
 - A series needs at least one row, and a column for every declared sensor. Other columns are ignored.

@@ -75,10 +75,12 @@ The steps run in order. Each uses three-valued logic, and keeps what it needs to
 unknown:
 
 - A **timer** has two ages: since its input was last true, and since it was last true or unknown.
-  `timer < n` is true if both are below n, and unknown if only the second is.
+  They start at its limit and at 0. `timer < n` is true if both are below n, and unknown if only the
+  second is.
 - A **queue** has a verdict for each age, and a cursor. It starts full of unknowns.
-- A **counter** has the numbers of true and of false verdicts in a window. `counter >= n` is unknown
-  if it would take some of the window's unknown ticks to reach n.
+- A **counter** has the numbers of true and of false verdicts in a window, which start at 0. The
+  window has as many ticks as the age that it drops. `counter >= n` is true if there are n trues,
+  and unknown if it would take some of the window's unknown ticks to reach n.
 - A **latch** has one verdict, which starts as unknown.
 
 Windows of different lengths on the same input share a timer or a queue. The bytes are those of the

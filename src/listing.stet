@@ -2,6 +2,8 @@
 import ./program { Program, Wire }
 import ./rulebook { Rulebook }
 
+const digits = ascii_set("0123456789")
+
 pub fn render(program: Program, book: Rulebook, bytes: Int) -> Text {
   var text = "Update program, run once every {Duration.from_ms(book.tick_ms)}\n  values  step\n"
   for at, names in names_by_step(program, book) {
@@ -32,7 +34,8 @@ pub fn describe(program: Program, at: Size, sensors: [Text]) -> Text {
   name = step_name(program, at)
   reach = program.reaches[at]
   match program.steps[at] {
-    :compare(c) => "{name} = {sensors[c.sensor]} {c.relation.symbol} {c.threshold.level()}"
+    :compare(c) =>
+      "{name} = {sensor_name(sensors[c.sensor])} {c.relation.symbol} {c.threshold.level()}"
     :both(a, b) => "{name} = {wire_name(program, a)} and {wire_name(program, b)}"
     :timer(a) => "{name}: ticks since {wire_name(program, a)}, up to {reach}"
     :within(timer, span) => "{name} = {step_name(program, timer)} < {span}"
@@ -56,6 +59,13 @@ pub fn step_name(program: Program, at: Size) -> Text {
     :latch(_, _) => "latch{at}"
     :compare(_) | :both(_, _) | :within(_, _) | :ago(_, _) | :at_least(_, _, _) => "v{at}"
   }
+}
+
+// A sensor that's named like a step is marked, or `timer1 < 5` could mean either.
+fn sensor_name(name: Str) -> Text {
+  stem = name.trim_chars(digits)
+  is_like_a_step = stem != name and stem is "v" | "timer" | "queue" | "counter" | "latch"
+  if is_like_a_step { "sensor {name}" } else { name }
 }
 
 fn wire_name(program: Program, wire: Wire) -> Text {

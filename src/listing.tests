@@ -1,5 +1,9 @@
 import ./compiler
+import ./listing_reader { ListingReader }
+import ./model { random_sample }
+import ./monitor { Monitor }
 import ./parser
+import ./reading { Level, Readings }
 
 test "every kind of step" {
   book = parser.parse("""
@@ -30,4 +34,41 @@ test "every kind of step" {
     Memory: 24 values, which take 15 bytes on a station
     """
   expect render(compiler.compile(book), book, bytes: 15) == "{expected}\n"
+}
+
+fn expect_listing_follows_monitor(rules: Str, history: [Readings]) {
+  book = parser.parse(rules)
+  program = compiler.compile(book)
+  var monitor = Monitor(program), reader = ListingReader(render(program, book, bytes: 0))
+  for readings in history {
+    monitor.tick(readings)
+    reader.tick(Map.of_pairs(List.filled_by(readings.size, at => (book.sensors[at], readings[at]))))
+    for at, rule in book.rules { expect reader.verdict(rule.name) == monitor.verdict(at) }
+    expect reader.held_counts() == reader.printed_counts
+    expect reader.held_counts().sum() == reader.printed_total
+    expect reader.printed_total == monitor.held_values()
+  }
+}
+
+test "following a listing gives the monitor's verdicts, in as many values" (seed: u32) {
+  sample = random_sample(seed)
+  expect_listing_follows_monitor(sample.rules, sample.history)
+}
+
+test "a printed threshold tells apart the levels on either side of it" (threshold: F64) {
+  if not threshold.is_finite() { return }
+  bits = threshold.bits()
+  levels = [bits -% 1, bits, bits +% 1].map(near => F64.from_bits(near))
+  expect_listing_follows_monitor(
+    "tick 1s sensor x rule low = x < {threshold} rule high = x > {threshold}",
+    levels.map(level => List.filled(1, Level.of(level))),
+  )
+}
+
+test "a sensor can't be mistaken for a step of the same name" {
+  name = each("timer1", "v0", "queue3", "counter4", "latch6")
+  expect_listing_follows_monitor(
+    "tick 1m sensor {name} rule r = {name} < 5 within 5m for 1m of 2m ever since {name} < 5",
+    [[9.0], [0.0], [none], [9.0]],
+  )
 }

@@ -1,0 +1,141 @@
+// Follows a printed update program by hand, as README.md explains it. It has only the text to go
+// on, and must share no logic with the monitor.
+import ./reading { Level }
+import ./verdict { Verdict }
+
+// Verdicts are kept as ranks, so that `and` is the lesser of two, and `or` the greater.
+const no = 0
+const unknown = 1
+const yes = 2
+const verdict_of_rank: List<Verdict> = [:no, :unknown, :yes]
+
+// `words` are those after the name and its `=` or `:`.
+type Line { name: Text, words: List<Text> }
+
+pub type ListingReader {
+  steps: List<Line> = [],
+  outputs: List<Line> = [],
+  // Every value that each step holds. Nothing else lasts from one tick to the next.
+  memory: Map<Text, List<Int>> = Map(),
+  pub readonly printed_counts: List<Int> = [],
+  pub readonly printed_total: Int,
+}
+
+pub fn ListingReader.new(listing: Str) -> ListingReader {
+  [steps, outputs, total] = listing.split_text("\n\n") else panic("a listing has three parts")
+  var reader = ListingReader { printed_total: number(words_of(total)[1]) }
+  for text in steps.lines()[2..] {
+    words = words_of(text)
+    step = Line { name: words[1], words: words[2..] }
+    reader.printed_counts.push(number(words[0]))
+    reader.memory[step.name] = first_values(step)
+    reader.steps.push(step)
+  }
+
+  for text in outputs.lines()[1..] {
+    words = words_of(text)
+    reader.outputs.push(Line { name: words[0], words: words[1..] })
+  }
+
+  reader
+}
+
+// Drops comments and punctuation, and joins `not` to the name after it as `!`.
+fn words_of(line: Str) -> List<Text> {
+  var text: Text = line.cut('#').0.replace(",", "")
+  for mark in [" = ", ":", "(", ")", "[", "]"] { text = text.replace(mark, " ") }
+  text.replace(" not ", " !").words().map(word => "{word}")
+}
+
+fn number(word: Str) -> Int { word.to_int() else panic("expected a whole number") }
+
+fn first_values(step: Line) -> List<Int> {
+  match step.words {
+    ["ticks", "since", _, "up", "to", limit] => [number(limit), 0]
+    ["push", _, "keep", "ages", "0", "to", age] => List.filled(number(age) + 1, unknown) + [0]
+    ["add", _, _, "drop", _, _] => [0, 0]
+    else => [unknown]
+  }
+}
+
+pub fn ListingReader.tick(edit self, levels: Map<Text, Level?>) {
+  for step in @steps { @memory[step.name] = @next_values(step, levels) }
+}
+
+fn ListingReader.next_values(self, step: Line, levels: Map<Text, Level?>) -> List<Int> {
+  own = @values(step.name)
+  match step.words {
+    [a, "and", b] => [min(@rank(a), @rank(b))]
+    [a, "or", b, "and", c] => [max(@rank(a), min(@rank(b), @rank(c)))]
+    ["ticks", "since", input, "up", "to", limit] => [
+      if @rank(input) == yes { 0 } else { min(own[0] + 1, number(limit)) },
+      if @rank(input) != no { 0 } else { min(own[1] + 1, number(limit)) },
+    ]
+    [timer, "<", n] if @memory.has(timer) => [@values(timer).count(age => age < number(n))]
+    ["push", input, "keep", "ages", "0", "to", _] => pushed(own, @rank(input))
+    [queue, age] => [@queued(queue, age)]
+    ["add", queue, age, "drop", same_queue, last_age] => {
+      (added, dropped) = ([@queued(queue, age)], [@queued(same_queue, last_age)])
+      [
+        own[0] + added.count(rank => rank == yes) - dropped.count(rank => rank == yes),
+        own[1] + added.count(rank => rank == no) - dropped.count(rank => rank == no),
+      ]
+    }
+    [counter, ">=", n] if @memory.has(counter) => {
+      counts = @values(counter)
+      [[counts[0], @window_of(counter) - counts[1]].count(count => count >= number(n))]
+    }
+    [sensor, relation, threshold] | ["sensor", sensor, relation, threshold] => [
+      compared(levels.get(sensor) else panic("there's no such sensor"), relation, threshold),
+    ]
+    else => panic("README.md doesn't explain this step")
+  }
+}
+
+fn compared(reading: Level?, relation: Str, threshold: Str) -> Int {
+  level = reading else return unknown
+  limit = threshold.to_float() else panic("expected a threshold")
+  holds = match relation {
+    "<" => level < limit
+    ">" => level > limit
+    else => panic("expected < or >")
+  }
+
+  if holds { yes } else { no }
+}
+
+// A queue's last value is its cursor.
+fn pushed(queue: [Int], rank: Int) -> List<Int> {
+  var slots = copy queue[..queue.size - 1]
+  cursor = (queue[slots.size] + 1) % slots.size
+  slots[cursor] = rank
+  slots + [cursor]
+}
+
+fn ListingReader.queued(self, name: Str, age: Str) -> Int {
+  queue = @values(name)
+  slots = queue.size - 1
+  if number(age) >= slots { panic("the queue doesn't keep this age") }
+  queue[(queue[slots] - number(age)).floor_mod(slots)]
+}
+
+fn ListingReader.window_of(self, counter: Str) -> Int {
+  step = @steps.first_where(line => line.name == counter) else panic("there's no such counter")
+  number(step.words[step.words.size - 1])
+}
+
+fn ListingReader.values(self, name: Str) -> List<Int> {
+  @memory.get(name) else panic("there's no such step")
+}
+
+fn ListingReader.rank(self, word: Str) -> Int {
+  if word.strip_prefix("!") is some(name) { yes - @values(name)[0] } else { @values(word)[0] }
+}
+
+pub fn ListingReader.verdict(self, rule: Str) -> Verdict {
+  output = @outputs.first_where(line => line.name == rule) else panic("there's no such rule")
+  verdict_of_rank[@rank(output.words[0])]
+}
+
+// How many values each step holds now.
+pub fn ListingReader.held_counts(self) -> List<Int> { @memory.map((_, values) => Int(values.size)) }
