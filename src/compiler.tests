@@ -1,3 +1,4 @@
+import ./model { random_sample }
 import ./parser
 
 fn compiled(conditions: [Str]) -> Program {
@@ -13,12 +14,25 @@ test "two ways to write one thing get one wire" {
     ("a or b", "not (not b and not a)"),
     ("not (not a)", "a"),
     ("x <= 1", "not a"),
+    ("x > 0", "x > -0"),
     ("(not a) for 5m", "not (a within 5m)"),
     ("(not a) 5m ago", "not (a 5m ago)"),
     ("(not a) for 3m of 10m", "not (a for 8m of 10m)"),
   )
   program = compiled([first, second])
   expect program.outputs[0] == program.outputs[1] and program.steps == compiled([first]).steps
+}
+
+test "rules that are written twice, and lets that no rule uses, cost nothing" (seed: u32) {
+  rules = random_sample(seed).rules
+  again = rules.lines()[1..].join("\n").replace("rule ", "rule again_")
+
+  // These overlap the rules, and must not lengthen the timers and queues that they could share.
+  unused = random_sample(seed +% 1).rules.lines()[1..].join("\n").replace("rule ", "let unused_")
+  once = compile(parser.parse(rules))
+  twice = compile(parser.parse("{rules}\n{unused}\n{again}"))
+  expect twice.steps == once.steps and twice.declared_values() == once.declared_values()
+  expect twice.outputs == once.outputs + once.outputs
 }
 
 test "windows of different lengths share one timer" {

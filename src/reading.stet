@@ -9,7 +9,13 @@ pub type Readings = List<Level?>
 // A level that's held as bits, so that it can be part of a Map's key.
 pub type Threshold { bits: u64 } where F64.from_bits(bits).is_finite()
 
-pub fn Threshold.new(level: Level) -> Threshold { Threshold { bits: level.bits() } }
+// -0 is kept as 0, so that comparisons with the two are shared.
+pub fn Threshold.new(level: Level) -> Threshold {
+  claim result.level() == level
+
+  Threshold { bits: if level == 0.0 { 0 } else { level.bits() } }
+}
+
 pub fn Threshold.level(self) -> Level { F64.from_bits(@bits) }
 
 // The longer symbols come first, since the parser tries them in order.
