@@ -26,7 +26,8 @@
 - A name is defined once, before it's used. It may have any letters, and can't be a keyword or `time`.
 - A listing writes `sensor timer1 < 5` for a sensor that's named like a step.
 - A rules file needs at least one `rule`. A `let` that no rule uses takes no memory.
-- Readings and thresholds are compared as 64-bit floats. An infinite one is refused.
+- Readings and thresholds are compared as 64-bit floats. An infinite one is refused, except by the C,
+  which takes an infinite reading as missing.
 - A series needs at least one row, and a column for every declared sensor. Other columns are ignored.
 - A row that's off the ticks, repeated or out of order is refused, and never moved to a near tick.
 - A mistake in either file stops the command before it prints any verdict.

@@ -115,7 +115,7 @@ fn statement(edit input: scan.Scanner) -> Statement {
     return :repeat(first, condition, next, statement(edit input))
   }
 
-  if input.rest.starts_with("uint") or input.rest.starts_with("unsigned") {
+  if ["bool", "uint", "unsigned"].any(kind => input.rest.starts_with(kind)) {
     declared = variable(edit input)
     input.expect_token("=")
     return :declare(declared, expression(edit input))
@@ -186,6 +186,12 @@ fn atom(edit input: scan.Scanner) -> Expression {
 }
 
 fn number(edit input: scan.Scanner) -> Expression {
+  if input.eat("0x") {
+    return :integer(
+      input.eat_while(word_chars).parse_digits(16) else fail input.error("expected hex")
+    )
+  }
+
   digits = input.eat_while(number_chars)
   _ = input.eat("u")
   if digits.has('.') or digits.has('e') {

@@ -5,7 +5,7 @@
 // Careful: unknown isn't 0, so compare a verdict with these names.
 enum { TREMOR_FALSE, TREMOR_UNKNOWN, TREMOR_TRUE };
 
-// A reading that's left as zeros is missing, and so is one whose level is NaN.
+// A reading that's left as zeros is missing, and so is one whose level is NaN or infinite.
 struct tremor_reading { bool present; double level; };
 
 _Static_assert(sizeof(double) == 8, "the thresholds need 64-bit doubles");
@@ -19,7 +19,8 @@ static inline uint8_t judge(bool surely, bool possibly) {
 }
 
 static inline uint8_t if_present(struct tremor_reading reading, bool holds) {
-  return reading.present && reading.level == reading.level ? judge(holds, holds) : TREMOR_UNKNOWN;
+  bool is_finite = reading.level - reading.level == 0;
+  return reading.present && is_finite ? judge(holds, holds) : TREMOR_UNKNOWN;
 }
 
 static inline uint32_t next_age(uint32_t age, uint32_t limit, bool restarts) {

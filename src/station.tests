@@ -1,5 +1,9 @@
+import ./c_machine { Input, Machine }
 import ./compiler
+import ./model { random_sample }
+import ./monitor { Monitor }
 import ./parser
+import ./reading { Level, Readings }
 
 fn bytes_for(condition: Str) -> Int {
   declared_bytes(compiler.compile(parser.parse("tick 1s sensor x rule r = {condition}")))
@@ -19,4 +23,67 @@ test "a threshold is written as a floating constant with its exact value" (level
   if not level.is_finite() { return }
   text = literal(Threshold(level))
   expect text.to_float() == level and (text.has('.') or text.has('e'))
+}
+
+fn machine_for(book: Rulebook) -> Machine {
+  Machine(render(compiler.compile(book), book), book.rules.size)
+}
+
+fn expect_c_follows_monitor(take machine: Machine, book: Rulebook, history: [Readings]) {
+  var monitor = Monitor(compiler.compile(book))
+  expect machine.struct_bytes() == declared_bytes(monitor.program)
+  for readings in history {
+    monitor.tick(readings)
+    inputs =
+      readings.map(reading => Input { present: reading is not none, level: reading else 0.0 })
+    expect machine.tick(inputs) == List.filled_by(book.rules.size, rule => monitor.verdict(rule))
+  }
+}
+
+test "the C gives the monitor's verdicts, and stays inside its declared memory" (seed: u32) {
+  sample = random_sample(seed)
+  book = parser.parse(sample.rules)
+  expect_c_follows_monitor(machine_for(book), book, sample.history)
+}
+
+// Its stores are called timer1, queue3 and counter5.
+fn book_with_windows(span: Span) -> Rulebook {
+  parser.parse("""
+    tick 1s sensor x
+    rule timed = x > 1 for {span}s
+    rule delayed = x > 1 {span}s ago
+    rule all = x > 1 for {span}s of {span}s
+    rule one = x > 1 for 1s of {span}s
+    rule recent = x > 1 2s ago
+    """)
+}
+
+fn run_of(ticks: Size, reading: Level?) -> List<Readings> { List.filled(ticks, [reading]) }
+
+test "windows fill and empty, around the size of a packed byte and the limit of a one-byte count" {
+  span = each(1, 2, 3, 4, 5, 255, 256)
+  book = book_with_windows(span)
+  history = run_of(span + 2, 2.0) + run_of(1, none) + run_of(span + 2, 0.0)
+  expect_c_follows_monitor(machine_for(book), book, history)
+}
+
+test "a long queue wraps inside its ring, and each number has room for its window" {
+  span = each(65_535, 65_536)
+  book = book_with_windows(span)
+  var machine = machine_for(book)
+
+  // A new queue has only unknowns, so it's the same wherever its cursor starts.
+  machine.set("queue3_newest", span - 3)
+  expect_c_follows_monitor(machine, book, run_of(3, 2.0) + run_of(1, none) + run_of(4, 0.0))
+  for field in ["timer1_true", "timer1_possible", "counter5_trues", "counter5_falses"] {
+    expect machine.set(field, span) succeeds
+  }
+}
+
+test "a level that isn't finite is a missing reading, and never a quiet one" {
+  var machine = machine_for(parser.parse("tick 1s sensor x rule quiet = x < 1 rule calm = x <= 1"))
+  level = each(F64.nan(), F64.infinity(), -F64.infinity())
+  expect machine.tick([Input { present: true, level }]) == [:unknown, :unknown]
+  expect machine.tick([Input { present: true, level: -F64.max_value() }]) == [:yes, :yes]
+  expect machine.tick([Input { present: true, level: F64.max_value() }]) == [:no, :no]
 }
