@@ -28,6 +28,7 @@
 - A rules file needs at least one `rule`. A `let` that no rule uses takes no memory.
 - Readings and thresholds are compared as 64-bit floats. An infinite one is refused, except by the C,
   which takes an infinite reading as missing.
+- The C refuses to build with `-ffast-math` or `-Ofast`, which would drop its test for NaN.
 - A series needs at least one row, and a column for every declared sensor. Other columns are ignored.
 - A row that's off the ticks, repeated or out of order is refused, and never moved to a near tick.
 - A mistake in either file stops the command before it prints any verdict.

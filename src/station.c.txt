@@ -10,6 +10,10 @@ struct tremor_reading { bool present; double level; };
 
 _Static_assert(sizeof(double) == 8, "the thresholds need 64-bit doubles");
 
+#if defined(__FINITE_MATH_ONLY__) && __FINITE_MATH_ONLY__
+#error "with -ffast-math or -ffinite-math-only, a NaN would count as a real reading"
+#endif
+
 static inline uint8_t v_not(uint8_t a) { return TREMOR_TRUE - a; }
 static inline uint8_t v_and(uint8_t a, uint8_t b) { return a < b ? a : b; }
 static inline uint8_t v_or(uint8_t a, uint8_t b) { return a > b ? a : b; }

@@ -1,22 +1,42 @@
 #!/usr/bin/env python3
-"""Builds the C that $PROGRAM prints, and compares its verdicts with the proved monitor's."""
+"""Builds the C that $PROGRAM prints, and compares its verdicts with the proved monitor's.
+
+Each run tries some new seeds. To repeat one, set SEED.
+"""
 import datetime
 import os
 import random
+import re
 import shutil
 import subprocess
 from pathlib import Path
 
 DRIVER = r"""
+#define _DEFAULT_SOURCE
 #include <stdio.h>
+#include <stdlib.h>
+#include <string.h>
+#include <sys/mman.h>
+#include <unistd.h>
 #include "monitor.c"
+
+// Returns memory that's followed by an unusable range, as far as any 32-bit slot could reach.
+uint8_t *fenced(size_t bytes) {
+  size_t page = sysconf(_SC_PAGESIZE), usable = (bytes + page - 1) / page * page;
+  uint8_t *start = mmap(NULL, usable + (1u << 30), PROT_NONE, MAP_PRIVATE | MAP_ANONYMOUS, -1, 0);
+  if (start == MAP_FAILED || mprotect(start, usable, PROT_READ | PROT_WRITE)) exit(3);
+  return start + usable - bytes;
+}
 
 int main(void) {
   static const char *words[] = {"false", "unknown", "true"};
   struct tremor_monitor monitor;
   double x, y;
-  uint8_t out[RULES];
+  uint8_t *out = fenced(RULES);
+  memset(&monitor, 0xff, sizeof monitor);
+  PLACE_QUEUES
   tremor_start(&monitor);
+  MOVE_CURSORS
   while (scanf("%lf %lf", &x, &y) == 2) {
     // The two sensors use the two ways to say that a reading is missing.
     struct tremor_reading in[] = {{x == x, x == x ? x : 0}, {true, y}};
@@ -52,7 +72,38 @@ def random_levels(rng, count):
     return levels[:count]
 
 
-def compare(conditions, xs, ys):
+def build(source, rule_count, flags, place_queues="", move_cursors=""):
+    Path("monitor.c").write_text(source)
+    Path("driver.c").write_text(DRIVER)
+    output_of("cc", "-std=c11", "-Wall", "-Wextra", "-pedantic", "-Werror", *flags,
+              f"-DRULES={rule_count}", f"-DPLACE_QUEUES={place_queues}",
+              f"-DMOVE_CURSORS={move_cursors}", "driver.c", "-o", "station")
+
+
+def build_as_printed(source, rule_count):
+    build(source, rule_count, ["-O2"])
+
+
+def build_fenced(source, rule_count):
+    """Builds it to crash at undefined behavior, or at an access past the end of a queue.
+
+    Even a sanitizer would miss an overrun into the struct's next field, so each queue moves out.
+    """
+    ring = r"uint8_t (queue\d+)\[(\d+)\];"
+    places = "".join(f"monitor.{name} = fenced({size});" for name, size in re.findall(ring, source))
+
+    # A new queue is the same wherever its cursor is. These start near the end, so that all wrap.
+    pushes = re.findall(r"push\(m->(queue\d+), (\d+),", source)
+    moves = "".join(f"monitor.{name}_newest = {max(int(last) - 3, 0)};" for name, last in pushes)
+
+    source, moved = re.subn(ring, r"uint8_t *\1;", source)
+    assert moved == len(pushes) > 0
+    source = re.sub(r"_Static_assert\(sizeof\(struct tremor_monitor.*", "", source)
+    build(source, rule_count, ["-fsanitize=undefined", "-fsanitize-undefined-trap-on-error"],
+          places, moves)
+
+
+def compare(conditions, xs, ys, builds=(build_as_printed, build_fenced)):
     rules = "".join(f"rule r{at} = {condition}\n" for at, condition in enumerate(conditions))
     Path("rules").write_text("tick 1s\nsensor x, y\n" + rules)
     start = datetime.datetime(2027, 1, 7)
@@ -61,23 +112,24 @@ def compare(conditions, xs, ys):
         for tick, (x, y) in enumerate(zip(xs, ys))))
 
     program = os.environ["PROGRAM"]
-    Path("monitor.c").write_text(output_of(program, "compile", "--c", "rules"))
-    Path("driver.c").write_text(DRIVER)
-    output_of("cc", "-std=c11", "-Wall", "-Wextra", "-pedantic", "-Werror",
-              f"-DRULES={len(conditions)}", "driver.c", "-o", "station")
-
-    actual = output_of("./station", stdin="".join(f"{x} {y}\n" for x, y in zip(xs, ys))).splitlines()
+    source = output_of(program, "compile", "--c", "rules")
     expected = output_of(program, "run", "rules", "series").splitlines()[1:]
-    assert len(actual) == len(expected) == len(xs)
-    for row, verdicts in zip(expected, actual):
-        assert row.split(",", 1)[1] == verdicts, f"{rules}monitor: {row}\nC: {verdicts}"
+    readings = "".join(f"{x} {y}\n" for x, y in zip(xs, ys))
+    for build_station in builds:
+        build_station(source, len(conditions))
+        actual = output_of("./station", stdin=readings).splitlines()
+        assert len(actual) == len(expected) == len(xs)
+        for row, verdicts in zip(expected, actual):
+            assert row.split(",", 1)[1] == verdicts, f"{rules}monitor: {row}\nC: {verdicts}"
 
 
 if not shutil.which("cc"):
     Path(os.environ["SKIP_FILE"]).write_text("there's no C compiler")
     raise SystemExit
 
-for seed in range(4):
+first_new_seed = int(os.environ.get("SEED", random.getrandbits(32)))
+for seed in [*range(4), *range(first_new_seed, first_new_seed + 4)]:
+    print("seed", seed, flush=True)
     rng = random.Random(seed)
     conditions = [random_condition(rng, 1 + at % 4) for at in range(80)]
     compare(conditions, random_levels(rng, 2000), random_levels(rng, 2000))
@@ -89,3 +141,19 @@ for span in (255, 256, 65535, 65536):
                    f"x > 0.{span} for {span}s of {span}s", f"x > 0.{span} for 1s of {span}s"]
 levels = ["2"] * 65540 + ["nan"] + ["0"] * 65540
 compare(conditions, levels, levels)
+
+# The longest queue, whose cursor reaches the last 32-bit number. It's too large for the stack.
+levels = ["2", "2", "0", "nan", "2", "0", "0", "2", "0"]
+compare(["x > 1 4294967295s ago", "x > 1 2s ago", "x > 1 for 3s of 4294967295s"], levels, levels,
+        builds=[build_fenced])
+
+# The fence works: a queue that's one byte too short crashes.
+Path("rules").write_text("tick 1s sensor x, y rule r = x < 1 4s ago")
+source = output_of(os.environ["PROGRAM"], "compile", "--c", "rules")
+build_fenced(source.replace("uint8_t queue1[2];", "uint8_t queue1[1];"), 1)
+assert subprocess.run("./station", input=b"").returncode < 0
+
+# Fast math would drop the test for NaN, so it's refused.
+Path("monitor.c").write_text(source)
+refused = subprocess.run(["cc", "-ffast-math", "-c", "monitor.c"], capture_output=True, text=True)
+assert refused.returncode != 0 and "a NaN would count as a real reading" in refused.stderr
