@@ -9,7 +9,7 @@ import ./verdict { Verdict }
 import ./windows
 
 pub fn compile(book: Rulebook) -> Program {
-  claim is_translation(result, book)
+  claim is_translation(result, book) and result.sensor_count == book.sensors.size
 
   // Every rulebook compiles. In particular, its wiring always passes Program's `where`.
   claim never panics
@@ -65,6 +65,7 @@ pub fn compile(book: Rulebook) -> Program {
 
 // A `let` that no rule uses mustn't cost the station any memory.
 fn find_needed(book: Rulebook) -> List<Bool> {
+  claim never panics
   claim result.size == book.conditions.size
   claim every rule in book.rules { result[rule.condition] }
   claim every id, condition in book.conditions {
@@ -102,6 +103,8 @@ fn find_needed(book: Rulebook) -> List<Bool> {
 }
 
 fn find_reaches(steps: [Step]) -> List<Span> {
+  proved require every at, step in steps { step.reads_only_before(at) }
+  claim never panics
   claim result.size == steps.size
   claim every step in steps { is_in_reach(step, result) }
 

@@ -33,6 +33,8 @@ table Misplaced | message: Str {
 }
 
 fn Recording.new(start: Moment, tick_ms: TickMs, take readings: Readings) -> Recording {
+  claim result.start == start and identical(result.rows, [Row { tick: 0, readings: old readings }])
+
   sensor_count = readings.size
   silence: Readings = List.filled(sensor_count, none)
   Recording { start, tick_ms, sensor_count, rows: [Row { tick: 0, readings }], silence }
@@ -87,6 +89,7 @@ pub spec fn Recording.readings_at(self, tick: Int) -> Readings {
 }
 
 pub fn read(text: Str, book: Rulebook, max_gap: Duration) -> Recording {
+  claim never panics
   claim if succeeds {
     result.tick_ms == book.tick_ms and result.sensor_count == book.sensors.size
   }
@@ -110,6 +113,9 @@ fn read_rows(text: Str, book: Rulebook, max_gap: Duration) -> Recording {
   start = read_moment(reader, time_column)
   var series = Recording(start, book.tick_ms, read_levels(reader, sensor_columns))
   while reader.next() {
+    invariant time_column < reader.names.size
+    invariant every column in sensor_columns { column < reader.names.size }
+
     moment = read_moment(reader, time_column)
     series.add_row(moment, read_levels(reader, sensor_columns), max_gap) catch Misplaced(problem) {
       fail mistake(reader, problem.message)
@@ -137,6 +143,8 @@ fn read_level(reader: csv.Reader, column: Size) -> Level? {
 }
 
 fn find_column(reader: csv.Reader, name: Str) -> Size {
+  claim if succeeds { reader.names.get(result) == name }
+
   reader.names.find(name) else fail mistake(reader, "there's no column called `{name}`")
 }
 

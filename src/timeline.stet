@@ -10,6 +10,9 @@ import ./rulebook { Rulebook }
 const batch_bytes = 65_536
 
 pub fn print(book: Rulebook, series: Recording) {
+  proved require series.sensor_count == book.sensors.size
+  claim never panics
+
   // It prints a row for every tick, with the verdicts of the full history, and nothing else.
   claim if succeeds {
     io.printed() == expected_table(book, series, series.last_tick() + 1)
