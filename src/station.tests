@@ -87,3 +87,16 @@ test "a level that isn't finite is a missing reading, and never a quiet one" {
   expect machine.tick([Input { present: true, level: -F64.max_value() }]) == [:yes, :yes]
   expect machine.tick([Input { present: true, level: F64.max_value() }]) == [:no, :no]
 }
+
+test "the heading says how often to call it, and what each input and output is" {
+  book = parser.parse("tick 1500ms sensor órói, tilt rule tilted = tilt > 1 rule quiet = órói < 1")
+  expected = """
+    // Written by `tremor compile --c`. Memory: 2 values, which take 2 bytes on a station.
+    // Call tremor_start once, and then tremor_tick every 1.5s, even if no sensor answered.
+    //   in[0] is órói
+    //   in[1] is tilt
+    //   out[0] is tilted
+    //   out[1] is quiet
+    """
+  expect render(compiler.compile(book), book).starts_with("{expected}\n\n")
+}
