@@ -54,13 +54,20 @@ pub fn compile(book: Rulebook) -> Program {
   }
 
   outputs = book.rules.map(rule => wire_of(wires, rule.condition))
-  Program {
-    sensor_count: book.sensors.size,
-    reaches: find_reaches(builder.steps),
-    steps: builder.steps,
-    wires,
-    outputs,
-  }
+  assemble(book.sensors.size, builder.steps, wires, outputs)
+}
+
+fn assemble(
+  sensor_count: Size,
+  take steps: List<Step>,
+  take wires: List<Wire?>,
+  take outputs: List<Wire>,
+) -> Program {
+  proved require is_wired(steps, sensor_count)
+  proved require every wire in outputs { is_readable(steps, wire.step) }
+  claim never panics
+
+  Program { sensor_count, reaches: find_reaches(steps), steps, wires, outputs }
 }
 
 // A `let` that no rule uses mustn't cost the station any memory.
@@ -142,6 +149,8 @@ fn Builder.lower(edit self, condition: Condition, wires: [Wire?]) -> Wire {
     if wire is some(w) { is_readable(@steps, w.step) }
   }
 
+  proved require can_lower(condition, wires)
+  claim never panics
   claim (old @steps).is_prefix_of(@steps) and has_shape(@steps, wires, condition, result)
   claim is_readable(@steps, result.step)
   claim every sensors: Size {

@@ -59,7 +59,8 @@ fn header(book: Rulebook) -> Text {
 }
 
 fn add_row(edit text: Text, playback: Playback, book: Rulebook) {
-  proved require is_translation(playback.monitor.program, book)
+  proved require is_translation(playback.monitor.program, book) and playback.ticks > 0
+  claim never panics
   claim text.bytes == (old text).bytes + expected_row(book, playback.series, playback.ticks - 1)
 
   text.add("{time.Timestamp.of(playback.moment())}")

@@ -13,6 +13,16 @@ spec fn has_operands(is_needed: [Bool], condition: Condition) -> Bool {
   }
 }
 
+spec fn can_lower(condition: Condition, wires: [Wire?]) -> Bool {
+  match condition {
+    :compare(_) => true
+    :opposite(a) | :within(a, _) | :throughout(a, _) | :ago(a, _) => wire_at(wires, a) is not none
+    :at_least(a, needed, span) => wire_at(wires, a) is not none and needed <= span
+    :both(a, b) | :either(a, b) | :ever_since(a, b) | :once_since(a, b) =>
+      wire_at(wires, a) is not none and wire_at(wires, b) is not none
+  }
+}
+
 spec fn is_wired(steps: [Step], sensor_count: Int) -> Bool {
   every at, step in steps {
     step.reads_only_before(at) and has_inputs(steps, step, sensor_count)
