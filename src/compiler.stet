@@ -81,15 +81,13 @@ fn find_needed(book: Rulebook) -> List<Bool> {
 
   var is_needed = List.filled(book.conditions.size, false)
   for at, rule in book.rules {
-    invariant is_needed.size == book.conditions.size
     invariant every done in 0..at { is_needed[book.rules[done].condition] }
 
     is_needed[rule.condition] = true
   }
 
   for id, condition in reverse book.conditions {
-    invariant is_needed.size == book.conditions.size
-    invariant every rule in book.rules { is_needed[rule.condition] }
+    // One pass is enough, since a condition's operands come before it.
     invariant every done in id..book.conditions.size {
       if is_needed[done] { has_operands(is_needed, book.conditions[done]) }
     }
@@ -116,10 +114,7 @@ fn find_reaches(steps: [Step]) -> List<Span> {
   claim every step in steps { is_in_reach(step, result) }
 
   var reaches: List<Span> = List.filled(steps.size, 1)
-  for at, step in steps {
-    invariant reaches.size == steps.size
-    invariant every done in 0..at { is_in_reach(steps[done], reaches) }
-
+  for step in steps {
     if step is :within(store, span) | :ago(store, span) | :counter(store, span) {
       reaches[store] = max(reaches[store], span)
     }

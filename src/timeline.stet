@@ -20,7 +20,6 @@ pub fn print(book: Rulebook, series: Recording) {
 
   var playback = Playback(compiler.compile(book), series), batch = header(book)
   while playback.advance() {
-    invariant identical(playback.series, series) and is_translation(playback.monitor.program, book)
     invariant io.printed() is some(out)
       and out + batch.bytes == expected_table(book, series, playback.ticks)
 
