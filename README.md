@@ -88,22 +88,53 @@ C program's one struct, and leave out its code, its stack and the current readin
 
 ## What's proved
 
-These hold for all parsed rules and all histories. src/windows.stet and src/rulebook.stet define the
-verdict of the full history, and src/playback.stet states the first two.
+The proofs start from the parsed rules, and from the time and the levels that were read from each
+row. They assume that memory doesn't run out. src/windows.stet and src/rulebook.stet define the
+verdict of the full history.
 
+**Verdicts** (src/playback.stet, which both `run` and `check` use)
 - At every tick, the compiled monitor gives the same verdict as the full history.
-- A missing reading never counts as a quiet one. If the monitor says true or false, it would say
-  the same whatever the missing readings had been, and whatever came before the first tick.
-- The monitor always holds exactly as many values as the compiler declared. A queue is counted by
-  its real length, and a timer or a counter as its two numbers. A tick never allocates memory, and
-  never panics if it has one reading or gap for each sensor.
-- The direct evaluation in `check` gives the verdict of the full history too.
-- No step appears twice in a program.
-- The compiler always finishes, unless memory runs out, with each step wired to earlier steps of the
-  right kinds, and each timer and queue long enough for the windows that read it.
+- A missing reading never counts as a quiet one. If the monitor says true or false, that's the
+  verdict whatever the missing readings and absent rows had held, and whatever came before the first.
+- The monitor gets every tick from the first row to the last, once and in order. A row's time is
+  accepted just when it's later than the last by whole ticks, and within `--max-gap`. The row is
+  then played at exactly that time (src/recording.stet).
 
-These are only tested: the tables for `not`, `and`, `or` and the four comparisons, which the proofs
-share with the code; reading rules, and the cells of a series; that
-different spellings of one condition are shared; and all that's printed. `check` runs the update
-program itself, and not the C. The C is tested against the proved monitor on random rules, and a C
-compiler checks its size in bytes whenever it's built.
+**Memory** (src/monitor.stet)
+- The monitor always holds exactly as many values as the compiler declared. A queue is counted by
+  its real length, and a timer or a counter as its two numbers. A tick never allocates memory.
+
+**Compiling** (src/parser.stet and src/compiler.stet)
+- The parser never panics, unless it runs out of stack. That its limit on nesting prevents that is
+  only tested.
+- Whatever it accepts compiles. The compiler finishes with no panic, with each step wired to earlier
+  steps of the right kinds, and each timer and queue long enough for the windows that read it.
+- No step appears twice in a program.
+
+**Commands** (src/timeline.stet, src/audit.stet and src/main.stet)
+- If `run` succeeds, its table is exactly a header, and then each tick's time with the verdicts of
+  the full history. Reading a series and printing that table never panic.
+- `check` compares every rule at every tick with the verdict of the full history, and counts no
+  difference just when there's none. A compiled program always passes.
+- The listing and the C are made from a program with the verdicts of the rules that were read, and
+  `check` runs the same program that it listed. That their text describes it is only tested.
+
+## What's only tested
+
+- **The tables** for `not`, `and`, `or` and the four comparisons, which the proofs share with the code.
+- **Reading text:** that a rule's text means what this page says, and that each line of a series
+  becomes a row with the right time and levels, and with none for a blank, `NA` or `NaN`. Random
+  rules and series are compared with a slow model.
+- **Sharing:** that different spellings of one condition are shared, and that an unused `let` is free.
+- **The listing.** A reader that has only its text follows it as this page explains, on random rules.
+  Its verdicts and its count of values have to be the monitor's.
+- **The C,** which `check` doesn't run. On random rules, it has to give the proved monitor's verdicts
+  in two ways:
+  - In an interpreter, which needs no C compiler. It fails at any access outside a queue, a read of
+    what was never set, or an integer that would wrap, and compares the struct's size with the
+    declared bytes.
+  - Built by `cc`, if there is one: optimized, and again with a fence after each queue and traps for
+    undefined behavior. No station's own compiler or processor is tried, but any C compiler checks
+    that the struct fits in the declared bytes.
+- **The wording** of messages, times and `check`'s report, its tallies, and the exit codes.
+- **That nothing else panics:** writing the listing and the C, and `check`'s comparison.
