@@ -136,5 +136,6 @@ verdict of the full history.
   - Built by `cc`, if there is one: optimized, and again with a fence after each queue and traps for
     undefined behavior. No station's own compiler or processor is tried, but any C compiler checks
     that the struct fits in the declared bytes.
-- **The wording** of messages, times and `check`'s report, its tallies, and the exit codes.
+- **The command line:** that its commands, files and options reach the proved code, and the exit codes.
+- **The wording** of messages, times and `check`'s report, and that report's tallies.
 - **That nothing else panics:** writing the listing and the C, and `check`'s comparison.

@@ -112,6 +112,12 @@ fn print_check(replay: Replay) -> audit.Report {
 }
 
 fn print_verdicts(replay: Replay) {
+  claim if succeeds {
+    any timeline.print(book, series) returned _ {
+      io.printed() == timeline.expected_table(book, series, series.last_tick() + 1)
+    }
+  }
+
   book = read_rules(replay.rules)
   timeline.print(book, read_series(replay, book))
 }
