@@ -4,6 +4,7 @@
 Each run tries some new seeds. To repeat one, set SEED.
 """
 import datetime
+import functools
 import os
 import random
 import re
@@ -84,6 +85,14 @@ def build_as_printed(source, rule_count):
     build(source, rule_count, ["-O2"])
 
 
+def builds_with_other_precisions():
+    """Builds that keep floating constants wider or narrower than a double, where cc can."""
+    for flag in ["-mfpmath=387", "-fsingle-precision-constant"]:
+        probe = ["cc", "-Werror", flag, "-fsyntax-only", "-x", "c", "-"]
+        if subprocess.run(probe, input=b"int x;", capture_output=True).returncode == 0:
+            yield functools.partial(build, flags=["-O2", flag])
+
+
 def build_fenced(source, rule_count):
     """Builds it to crash at undefined behavior, or at an access past the end of a queue.
 
@@ -146,6 +155,10 @@ compare(conditions, levels, levels)
 levels = ["2", "2", "0", "nan", "2", "0", "0", "2", "0"]
 compare(["x > 1 4294967295s ago", "x > 1 2s ago", "x > 1 for 3s of 4294967295s"], levels, levels,
         builds=[build_fenced])
+
+# A reading that equals a threshold is neither above it nor below it.
+levels = ["0.1", "0.3"]
+compare(["x > 0.1", "x < 0.1", "x > 0.3", "x < 0.3"], levels, levels, builds_with_other_precisions())
 
 # The fence works: a queue that's one byte too short crashes.
 Path("rules").write_text("tick 1s sensor x, y rule r = x < 1 4s ago")
