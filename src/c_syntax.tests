@@ -174,6 +174,7 @@ fn operand(edit input: scan.Scanner) -> Expression {
 }
 
 fn atom(edit input: scan.Scanner) -> Expression {
+  if input.eat_token("(double)") { return exact_double(edit input) }
   if input.eat_token("(") { return expression_before(edit input, ")") }
   if input.skip_to_token() is some('0'..='9' | '-') { return number(edit input) }
   name: Text = input.eat_word(word_chars)
@@ -194,11 +195,24 @@ fn number(edit input: scan.Scanner) -> Expression {
 
   digits = input.eat_while(number_chars)
   _ = input.eat("u")
-  if digits.has('.') or digits.has('e') {
-    :real(digits.to_float() else fail input.error("expected a floating constant"))
-  } else {
-    :integer(digits.to_int() else fail input.error("expected an integer"))
+  :integer(digits.to_int() else fail input.error("this constant's value depends on the compiler"))
+}
+
+// C lets a compiler choose how to round any other floating constant, so only this form is read:
+// a long double in hex, with just the digits that a double has.
+fn exact_double(edit input: scan.Scanner) -> Expression {
+  sign = if input.eat("-") { -1.0 } else { 1.0 }
+  input.expect_token("0x")
+  digits = input.eat_until('p')
+  input.expect_token("p")
+  exponent = input.eat_until('L').to_int() else fail input.error("expected an exponent")
+  input.expect_token("L")
+  if digits.size != 15 or digits[..2] is not "0." | "1." or not -1022 <= exponent <= 1023 {
+    fail input.error("this constant isn't a double")
   }
+
+  mantissa = digits.replace(".", "").parse_digits(16) else fail input.error("expected hex")
+  :real(sign * F64(mantissa) * F64(16).pow(-13.0) * F64(2).pow(F64(exponent)))
 }
 
 fn parsed_expression(text: Str) -> Expression {
@@ -212,7 +226,7 @@ test "operators bind as they do in C" {
     ("a + b % 4 * 2", "a + ((b % 4) * 2)"),
     ("a[0] >> b & 3", "((a[0]) >> b) & 3"),
     ("a & ~b | (unsigned)c << 2", "(a & (~b)) | (c << 2)"),
-    ("a.b && c == d < -1e-7", "(a.b) && (c == (d < (-1e-7)))"),
+    ("a.b && c == d < 7", "(a.b) && (c == (d < 7))"),
     ("a ? 0 : b < c ? b + 1 : c", "a ? 0 : ((b < c) ? (b + 1) : c)"),
   )
   expect parsed_expression(bare) == parsed_expression(grouped)
@@ -220,4 +234,11 @@ test "operators bind as they do in C" {
 
 test "C that isn't understood is refused" {
   expect parse("void f(uint8_t a) \{ if (a) return a; }") fails scan.ParseError { .. }
+}
+
+test "a floating constant is read only if every compiler gives it the same value" {
+  expect parsed_expression("(double)-0x1.2000000000000p2L") == :real(-4.5)
+  expect parsed_expression("(double)0x0.0000000000001p-1022L") == :real(5e-324)
+  inexact = each("0.3", "-1e-7", "(double)0.3", "(double)0x1.33333333333333p-2L")
+  expect parsed_expression(inexact) fails scan.ParseError { .. }
 }

@@ -19,12 +19,6 @@ test "a queue packs four verdicts in a byte" {
   expect bytes_for("x > 1 99s ago") == 28 and bytes_for("x > 1 100s ago") == 29
 }
 
-test "a threshold is written as a floating constant with its exact value" (level: F64) {
-  if not level.is_finite() { return }
-  text = literal(Threshold(level))
-  expect text.to_float() == level and (text.has('.') or text.has('e'))
-}
-
 fn machine_for(book: Rulebook) -> Machine {
   Machine(render(compiler.compile(book), book), book.rules.size)
 }
@@ -44,6 +38,14 @@ test "the C gives the monitor's verdicts, and stays inside its declared memory" 
   sample = random_sample(seed)
   book = parser.parse(sample.rules)
   expect_c_follows_monitor(machine_for(book), book, sample.history)
+}
+
+test "the C tells a threshold from the levels on either side of it" (threshold: F64) {
+  if not threshold.is_finite() { return }
+  book = parser.parse("tick 1s sensor x rule low = x < {threshold} rule high = x > {threshold}")
+  bits = threshold.bits()
+  history = [bits -% 1, bits, bits +% 1].flat_map(near => run_of(1, Level.of(F64.from_bits(near))))
+  expect_c_follows_monitor(machine_for(book), book, history)
 }
 
 // Its stores are called timer1, queue3 and counter5.
