@@ -161,8 +161,12 @@ fn read_wire(program: Program, wire: Wire) -> Text {
   if wire.is_negated { "v_not({plain})" } else { plain }
 }
 
-// Without a point or an exponent, C would read it as an integer, which may be too large.
+// A compiler may keep a plain constant wider or narrower than a double. In hex it can't gain any
+// digits, and as a long double it can't lose any.
 fn literal(threshold: Threshold) -> Text {
-  text = "{threshold.level()}"
-  if text.has('.') or text.has('e') { text } else { "{text}.0" }
+  bits = threshold.level().bits()
+  sign = if bits >> 63 == 1 { "-" } else { "" }
+  (exponent, fraction) = (Int((bits >> 52) & 0x7ff), bits & 0xf_ffff_ffff_ffff)
+  leading_digit = if exponent == 0 { 0 } else { 1 }
+  "(double){sign}0x{leading_digit}.{fraction.hex(13)}p{max(exponent, 1) - 1023}L"
 }

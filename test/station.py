@@ -157,8 +157,9 @@ compare(["x > 1 4294967295s ago", "x > 1 2s ago", "x > 1 for 3s of 4294967295s"]
         builds=[build_fenced])
 
 # A reading that equals a threshold is neither above it nor below it.
-levels = ["0.1", "0.3"]
-compare(["x > 0.1", "x < 0.1", "x > 0.3", "x < 0.3"], levels, levels, builds_with_other_precisions())
+levels = ["0.1", "0.3", "-0.3", "0", "5e-324", "2.2250738585072014e-308", "1.7976931348623157e308"]
+compare([f"x {relation} {level}" for level in levels for relation in "<>"], levels, levels,
+        builds=[build_as_printed, *builds_with_other_precisions()])
 
 # The fence works: a queue that's one byte too short crashes.
 Path("rules").write_text("tick 1s sensor x, y rule r = x < 1 4s ago")
