@@ -94,3 +94,8 @@ test "a damaged file is read or refused, with no panic" (position: u16, replacem
     if replacement is some(c) { "{text[..at]}{c}{text[at + 1..]}" } else { "{text[..at]}" }
   )
 }
+
+test "a comment doesn't swallow the lines after a lone CR" {
+  expect complaint("tick 1m sensor x\nrule quiet = x < 1 # µm/s\r  for 5m\rrule loud = x > 4\r")
+    == "2:26: a line has to end with LF or CR LF"
+}
