@@ -99,3 +99,28 @@ test "a comment doesn't swallow the lines after a lone CR" {
   expect complaint("tick 1m sensor x\nrule quiet = x < 1 # µm/s\r  for 5m\rrule loud = x > 4\r")
     == "2:26: a line has to end with LF or CR LF"
 }
+
+// Everything that Unicode counts as the end of a line.
+table LineEnd         | text: Str {
+  lf                  | "\n"
+  cr_lf               | "\r\n"
+  cr                  | "\r"
+  vertical_tab        | "\u{b}"
+  form_feed           | "\u{c}"
+  next_line           | "\u{85}"
+  line_separator      | "\u{2028}"
+  paragraph_separator | "\u{2029}"
+}
+
+test "however a commented line ends, the file means the same or is refused" {
+  lines: List<Text> = ["tick 1m", "sensor x", "rule a = x < 1", "for 5m", "rule b = x > 4"]
+  (commented, end) = (each(0..lines.size), each(LineEnd.all))
+  var text = ""
+  for at, line in lines {
+    text += if at == commented { "{line} # µm/s{end.text}" } else { "{line}\n" }
+  }
+
+  if end is :lf | :cr_lf or complaint(text) == "accepted" {
+    expect parse(text) == parse(lines.join(" "))
+  }
+}
