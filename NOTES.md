@@ -23,6 +23,8 @@
 ## Other rules
 - A window is at most 4,294,967,295 ticks, since a station's counters have at most 32 bits.
 - Parentheses nest fewer than 500 deep.
+- Both files are UTF-8, and their lines end with LF or CR LF. A rules file with any other line break
+  is refused, even in a comment.
 - A name is defined once, before it's used. It may have any letters, and can't be a keyword or `time`.
 - A listing writes `sensor timer1 < 5` for a sensor that's named like a step.
 - A rules file needs at least one `rule`. A `let` that no rule uses takes no memory.

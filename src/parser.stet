@@ -60,6 +60,7 @@ pub fn parse(text: Str) -> Rulebook {
   claim never panics except ["deep recursion"]
 
   var input = scan.new(text.trim_prefix("\u{feff}"), scan.Comments { line: "#" })
+  check_line_ends(input)
   if not eat_keyword(edit input, "tick") {
     fail error_ahead(input, "expected the time between readings first, as in `tick 1m`")
   }
@@ -79,6 +80,15 @@ pub fn parse(text: Str) -> Rulebook {
     conditions: parser.conditions,
     lets: parser.lets,
     rules: parser.rules,
+  }
+}
+
+// A comment runs to the next LF, so it would swallow what an editor shows after any other break.
+fn check_line_ends(take input: scan.Scanner) {
+  loop {
+    _ = input.eat_chars_while(c => c is not '\u{b}'..='\r' | '\u{85}' | '\u{2028}' | '\u{2029}')
+    if input.is_at_end() { return }
+    if not input.eat("\r\n") { fail input.error("a line has to end with LF or CR LF") }
   }
 }
 
