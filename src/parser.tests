@@ -124,3 +124,9 @@ test "however a commented line ends, the file means the same or is refused" {
     expect parse(text) == parse(lines.join(" "))
   }
 }
+
+test "a tick is refused if it's too long to print" {
+  expect complaint("tick 1152921504606846ms sensor x rule r = x < 1") == "accepted"
+  expect complaint("tick 1152921504606847ms sensor x rule r = x < 1")
+    == "1:6: this tick is too long"
+}
