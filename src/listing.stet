@@ -5,7 +5,7 @@ import ./rulebook { Rulebook }
 const digits = ascii_set("0123456789")
 
 pub fn render(program: Program, book: Rulebook, bytes: Int) -> Text {
-  var text = "Update program, run once every {Duration.from_ms(book.tick_ms)}\n  values  step\n"
+  var text = "Update program, run once every {book.tick()}\n  values  step\n"
   for at, names in names_by_step(program, book) {
     values = "{program.values_of(at)}".pad_start(8)
     step = describe(program, at, book.sensors)

@@ -48,6 +48,12 @@ pub data Rulebook {
     every named in lets { named.condition < conditions.size },
     every rule in rules { rule.condition < conditions.size }
 
+pub fn Rulebook.tick(self) -> Duration {
+  claim result.micros() == 1000 * @tick_ms
+
+  Duration.from_ms(@tick_ms)
+}
+
 // The verdict that the full history gives a condition at its last tick.
 pub spec fn Rulebook.verdict(self, id: Int, history: [Readings]) -> Verdict {
   decreases (history.size, max(id, 0), 0)

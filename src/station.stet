@@ -51,7 +51,7 @@ pub fn render(program: Program, book: Rulebook) -> Text {
 fn heading(program: Program, book: Rulebook) -> List<Text> {
   var lines: List<Text> = [
     "// Written by `tremor compile --c`. Memory: {listing.memory(program, declared_bytes(program))}.",
-    "// Call tremor_start once, and then tremor_tick every {Duration.from_ms(book.tick_ms)}, even if no sensor answered.",
+    "// Call tremor_start once, and then tremor_tick every {book.tick()}, even if no sensor answered.",
   ]
   for at, sensor in book.sensors { lines.push("//   in[{at}] is {sensor}") }
   for at, rule in book.rules { lines.push("//   out[{at}] is {rule.name}") }
