@@ -22,6 +22,7 @@
 
 ## Other rules
 - A window is at most 4,294,967,295 ticks, since a station's counters have at most 32 bits.
+- A tick is at most about 36,000 years.
 - Parentheses nest fewer than 500 deep.
 - Both files are UTF-8, and their lines end with LF or CR LF. A rules file with any other line break
   is refused, even in a comment.

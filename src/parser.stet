@@ -65,7 +65,9 @@ pub fn parse(text: Str) -> Rulebook {
     fail error_ahead(input, "expected the time between readings first, as in `tick 1m`")
   }
 
-  tick_ms = duration_ms(edit input)
+  before = input
+  tick_ms =
+    TickMs.of(duration_ms(edit input)) else fail error_ahead(before, "this tick is too long")
   var parser = Parser { input, tick_ms }
   while parser.input.skip_to_token() is not none {
     parser.statement() catch TooDeep(_) {

@@ -67,7 +67,7 @@ test "each tick has its own row's cells, or else no readings" (
 }
 
 test "the longest tick doesn't overflow the clock" {
-  expect ticks("time,x,y\n{at(9)},1,1", "9223372036854775807ms") == "9s 1 1"
+  expect ticks("time,x,y\n{at(9)},1,1", "1152921504606846ms") == "9s 1 1"
 }
 
 test "a mistake in a row" {

@@ -31,7 +31,8 @@ pub fn Condition.is_valid_at(self, id: Int) -> Bool {
 
 pub data Named { name: Text, condition: Id }
 
-pub type TickMs = Int where it >= 1
+// The limit is a Duration's, which is about 36,000 years.
+pub type TickMs = Int where 1 <= it <= (1 << 60) / 1000
 
 // The conditions are a list and not a tree, so a name that's used twice doesn't double their size.
 pub data Rulebook {
