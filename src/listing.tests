@@ -72,3 +72,9 @@ test "a sensor can't be mistaken for a step of the same name" {
     [[9.0], [0.0], [none], [9.0]],
   )
 }
+
+test "a rule that's named like a step is marked" {
+  book = parser.parse("tick 1m sensor x rule v1 = x > 4 rule v2 = x > 6 rule alarm = v2")
+  expect render(compiler.compile(book), book, bytes: 2)
+    .contains("Verdicts\n  rule v1 = v0\n  rule v2 = v1\n  alarm = v1\n")
+}
