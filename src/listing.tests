@@ -73,6 +73,13 @@ test "a sensor can't be mistaken for a step of the same name" {
   )
 }
 
+test "a rule can't be mistaken for any step of the same name" (seed: u32, step: Size) {
+  sample = random_sample(seed)
+  program = compiler.compile(parser.parse(sample.rules))
+  name = step_name(program, step % program.steps.size)
+  expect_listing_follows_monitor(sample.rules.replace("rule r0", "rule {name}"), sample.history)
+}
+
 test "a rule that's named like a step is marked" {
   book = parser.parse("tick 1m sensor x rule v1 = x > 4 rule v2 = x > 6 rule alarm = v2")
   expect render(compiler.compile(book), book, bytes: 2)

@@ -33,7 +33,8 @@ pub fn ListingReader.new(listing: Str) -> ListingReader {
   }
 
   for text in outputs.lines()[1..] {
-    words = words_of(text)
+    if reader.memory.has(words_of(text)[0]) { panic("this name now has two meanings") }
+    words = words_of(text.trim_prefix("  rule "))
     reader.outputs.push(Line { name: words[0], words: words[1..] })
   }
 
