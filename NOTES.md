@@ -27,7 +27,7 @@
 - Both files are UTF-8, and their lines end with LF or CR LF. A rules file with any other line break
   is refused, even in a comment.
 - A name is defined once, before it's used. It may have any letters, and can't be a keyword or `time`.
-- A listing writes `sensor timer1 < 5` for a sensor that's named like a step.
+- A listing writes `sensor timer1 < 5` or `rule v1 = v0` for one that's named like a step.
 - A rules file needs at least one `rule`. A `let` that no rule uses takes no memory.
 - Readings and thresholds are compared as 64-bit floats. An infinite one is refused, except by the C,
   which takes an infinite reading as missing.

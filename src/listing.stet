@@ -18,7 +18,7 @@ pub fn render(program: Program, book: Rulebook, bytes: Int) -> Text {
 
   text += "\nVerdicts\n"
   for at, rule in book.rules {
-    text += "  {rule.name} = {wire_name(program, program.outputs[at])}\n"
+    text += "  {marked("rule", rule.name)} = {wire_name(program, program.outputs[at])}\n"
   }
 
   text + "\nMemory: {memory(program, bytes)}\n"
@@ -35,7 +35,7 @@ pub fn describe(program: Program, at: Size, sensors: [Text]) -> Text {
   reach = program.reaches[at]
   match program.steps[at] {
     :compare(c) =>
-      "{name} = {sensor_name(sensors[c.sensor])} {c.relation.symbol} {c.threshold.level()}"
+      "{name} = {marked("sensor", sensors[c.sensor])} {c.relation.symbol} {c.threshold.level()}"
     :both(a, b) => "{name} = {wire_name(program, a)} and {wire_name(program, b)}"
     :timer(a) => "{name}: ticks since {wire_name(program, a)}, up to {reach}"
     :within(timer, span) => "{name} = {step_name(program, timer)} < {span}"
@@ -61,11 +61,11 @@ pub fn step_name(program: Program, at: Size) -> Text {
   }
 }
 
-// A sensor that's named like a step is marked, or `timer1 < 5` could mean either.
-fn sensor_name(name: Str) -> Text {
+// A sensor or a rule that's named like a step is marked, or `timer1 < 5` could mean either.
+fn marked(kind: Str, name: Str) -> Text {
   stem = name.trim_chars(digits)
   is_like_a_step = stem != name and stem is "v" | "timer" | "queue" | "counter" | "latch"
-  if is_like_a_step { "sensor {name}" } else { name }
+  if is_like_a_step { "{kind} {name}" } else { name }
 }
 
 fn wire_name(program: Program, wire: Wire) -> Text {
