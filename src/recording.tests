@@ -94,3 +94,7 @@ test "a mistake in the header" {
   expect ticks("time,x,y\n") == "1: there are no rows below the header"
   expect ticks("time,x,y, x\n") == "1: {csv.ErrorKind.duplicate_column.message()}"
 }
+
+test "each sensor may have a flag column of the same name" {
+  expect ticks("time,x,flag,y,flag\n{at(0)},1,ok,2,ok") == "0s 1 2"
+}
