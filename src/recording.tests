@@ -98,3 +98,28 @@ test "a mistake in the header" {
 test "each sensor may have a flag column of the same name" {
   expect ticks("time,x,flag,y,flag\n{at(0)},1,ok,2,ok") == "0s 1 2"
 }
+
+type Heading = time | x | y | flag | note
+
+test "a header is accepted just when it has the time and each sensor once" (
+  others: List<(Heading, Size)>,
+) {
+  var headings: List<Heading> = [:time, :x, :y], cells: List<Text> = [at(0), "1", "2"]
+  for (heading, position) in others {
+    column = position % (headings.size + 1)
+    headings.insert(column, heading)
+    cells.insert(column, "9")
+    text = "{headings.map(each => each.name).join(", ")}\n{cells.join(",")}"
+    if headings.count(each => each is :time | :x | :y) > 3 {
+      expect ticks(text) == "1: {csv.ErrorKind.duplicate_column.message()}"
+      continue
+    }
+
+    expect ticks(text) == "0s 1 2"
+
+    // A cell too few or too many could put a level under the wrong name.
+    for uneven in [text.cut_last(',').0, "{text},9"] {
+      expect ticks(uneven) == "2: {csv.ErrorKind.wrong_cell_count.message()}"
+    }
+  }
+}
