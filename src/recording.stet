@@ -100,52 +100,67 @@ pub fn read(text: Str, book: Rulebook, max_gap: Duration) -> Recording {
 }
 
 fn read_rows(text: Str, book: Rulebook, max_gap: Duration) -> Recording {
-  var reader = csv.named_reader(text, ',')
-  reader.rename_columns(name => name.trim())
-  time_column = find_column(reader, "time")
-  sensor_columns = book.sensors.map(name => find_column(reader, name))
+  var sheet = Sheet(text)
+  time_column = sheet.find_column("time")
+  sensor_columns = book.sensors.map(name => sheet.find_column(name))
 
   // A check of no ticks would pass, and show nothing.
-  if not reader.next() {
-    fail Mistake { line: 1, message: "there are no rows below the header" }
-  }
+  no_rows = sheet.mistake("there are no rows below the header")
+  if not sheet.next_row() { fail no_rows }
 
-  start = read_moment(reader, time_column)
-  var series = Recording(start, book.tick_ms, read_levels(reader, sensor_columns))
-  while reader.next() {
-    invariant time_column < reader.names.size
-    invariant every column in sensor_columns { column < reader.names.size }
+  var series = Recording(sheet.moment(time_column), book.tick_ms, sheet.levels(sensor_columns))
+  while sheet.next_row() {
+    invariant time_column < sheet.names.size
+    invariant every column in sensor_columns { column < sheet.names.size }
 
-    moment = read_moment(reader, time_column)
-    series.add_row(moment, read_levels(reader, sensor_columns), max_gap) catch Misplaced(problem) {
-      fail mistake(reader, problem.message)
+    moment = sheet.moment(time_column)
+    series.add_row(moment, sheet.levels(sensor_columns), max_gap) catch Misplaced(problem) {
+      fail sheet.mistake(problem.message)
     }
   }
 
   series
 }
 
-fn read_moment(reader: csv.Reader, column: Size) -> Moment {
-  time.parse(reader.row[column].trim())
-    else fail mistake(reader, "expected a time such as 2027-01-07T12:00:00Z")
+// This keeps its own header, since csv.named_reader refuses a repeated name that no rule reads.
+type Sheet { reader: csv.Reader, names: List<Text> }
+
+fn Sheet.new(text: Str) -> Sheet {
+  var reader = csv.reader(text, ',')
+  names: List<Text> = if reader.next() { reader.row.map(name => "{name.trim()}") } else { [] }
+  Sheet { reader, names }
 }
 
-fn read_levels(reader: csv.Reader, columns: [Size]) -> Readings {
-  columns.map(column => read_level(reader, column))
+fn Sheet.find_column(self, name: Str) -> Size {
+  claim if succeeds { @names.get(result) == name }
+
+  if @names.count(each => each == name) > 1 { fail @malformed(:duplicate_column) }
+  @names.find(name) else fail @mistake("there's no column called `{name}`")
 }
 
-fn read_level(reader: csv.Reader, column: Size) -> Level? {
-  cell = reader.row[column].trim()
+fn Sheet.next_row(edit self) -> Bool {
+  if not @reader.next() { return false }
+  if @reader.row.size != @names.size { fail @malformed(:wrong_cell_count) }
+  true
+}
+
+fn Sheet.moment(self, column: Size) -> Moment {
+  time.parse(@reader.row[column].trim())
+    else fail @mistake("expected a time such as 2027-01-07T12:00:00Z")
+}
+
+fn Sheet.levels(self, columns: [Size]) -> Readings { columns.map(column => @level(column)) }
+
+fn Sheet.level(self, column: Size) -> Level? {
+  cell = @reader.row[column].trim()
   if cell.lower_ascii() is "" | "na" | "nan" { return none }
-  level: Level = cell.to_float()
-    else fail mistake(reader, "`{reader.names[column]}` isn't a number, or blank, NA or NaN")
+  level: Level =
+    cell.to_float() else fail @mistake("`{@names[column]}` isn't a number, or blank, NA or NaN")
   level
 }
 
-fn find_column(reader: csv.Reader, name: Str) -> Size {
-  claim if succeeds { reader.names.get(result) == name }
+fn Sheet.mistake(self, message: Str) -> Mistake { Mistake { line: @reader.line, message } }
 
-  reader.names.find(name) else fail mistake(reader, "there's no column called `{name}`")
+fn Sheet.malformed(self, kind: csv.ErrorKind) -> csv.ParseError {
+  csv.ParseError { line: @reader.line, kind }
 }
-
-fn mistake(reader: csv.Reader, message: Str) -> Mistake { Mistake { line: reader.line, message } }

@@ -92,6 +92,7 @@ test "a mistake in the header" {
   expect ticks("") == "1: there's no column called `time`"
   expect ticks("time,x\n") == "1: there's no column called `y`"
   expect ticks("time,x,y\n") == "1: there are no rows below the header"
+  expect ticks("\n\ntime,x,y\n\n") == "3: there are no rows below the header"
   expect ticks("time,x,y, x\n") == "1: {csv.ErrorKind.duplicate_column.message()}"
 }
 
