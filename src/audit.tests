@@ -1,3 +1,4 @@
+import tasks
 import ./compiler
 import ./parser
 import ./recording
@@ -38,4 +39,18 @@ test "a program that says false for unknown fails, and its first difference is s
 test "holding more than was declared fails" {
   report = Report { ..check_as_compiled("x < 1 for 2m"), declared: 3 }
   expect not report.has_passed() and report.render().ends_with("4 of 3 declared\nFAILED.\n")
+}
+
+fn passes_in_a_megabyte(book: Rulebook, series: Recording) -> Bool {
+  program = compiler.compile(book)
+  tasks.isolated(
+    limits: tasks.Limits { memory: 1 << 20 },
+    () => check(program, book, series).has_passed(),
+  )
+}
+
+test "two rows that are a year apart are checked in little memory" {
+  book = book_of("x < 1 for 2m")
+  series = recording.read("time,x\n2026-01-07T00:00:00Z,0\n2027-01-07T00:01:00Z,0", book, 8784h)
+  expect passes_in_a_megabyte(book, series)
 }
