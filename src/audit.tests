@@ -1,5 +1,6 @@
 import tasks
 import ./compiler
+import ./model { random_sample }
 import ./parser
 import ./recording
 
@@ -53,4 +54,15 @@ test "two rows that are a year apart are checked in little memory" {
   book = book_of("x < 1 for 2m")
   series = recording.read("time,x\n2026-01-07T00:00:00Z,0\n2027-01-07T00:01:00Z,0", book, 8784h)
   expect passes_in_a_megabyte(book, series)
+}
+
+test "whatever the rules, an outage takes no memory for each of its ticks" (
+  seed: u32,
+  first: u8,
+  second: u8,
+) {
+  book = parser.parse(random_sample(seed).rules)
+  levels = "{first % 3},{second % 3}"
+  text = "time,s0,s1\n2027-01-01T00:00:00Z,{levels}\n2027-01-04T00:00:00Z,{levels}"
+  expect passes_in_a_megabyte(book, recording.read(text, book, 72h))
 }
