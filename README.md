@@ -50,7 +50,8 @@ reading, and so is every reading of a tick that has no row. Rows more than 366 d
 as a clock's fault, unless you raise `--max-gap`, as in `--max-gap 20000h`.
 
 `check` keeps the full history. For the example's rules on a year of 10-second readings, it takes
-about 2 seconds and 1.2 GB.
+about 2 seconds and 300 MB. A tick with no row takes about as long as any other, but an outage's
+length costs no memory.
 
 ## The update program
 
