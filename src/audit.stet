@@ -28,6 +28,9 @@ pub fn check(program: Program, book: Rulebook, series: Recording) -> Report {
   claim (result.differences == 0) == agree_until(series.last_tick() + 1, program, book, series)
   claim result.ticks == series.last_tick() + 1
 
+  // It passes just those programs that give every verdict of the full history.
+  claim result.has_passed() == agree_until(series.last_tick() + 1, program, book, series)
+
   // What the compiler made of these rules always passes.
   claim if is_translation(program, book) { result.has_passed() }
 

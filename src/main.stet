@@ -65,6 +65,13 @@ spec fn was_read(series: Recording) -> Bool {
 }
 
 fn main() -> u8 {
+  // The exit code is never 0 after a check that failed, and only such a check makes it 1.
+  claim if any audit.check returned report { not report.has_passed() } {
+    result != 0
+  } else {
+    result != 1
+  }
+
   command = cli.read<Command>("tremor") catch e { return cli.report(e) }
   perform(command) catch e {
     match e {
@@ -76,6 +83,11 @@ fn main() -> u8 {
 
 // Returns the exit code.
 fn perform(command: Command) -> u8 {
+  // `check` can't succeed without making its comparison.
+  claim if succeeds and command is :check(_) {
+    (result == 0) == any audit.check returned report { report.has_passed() }
+  }
+
   match command {
     :compile(options) => print_program(options)
     :check(replay) => if not print_check(replay).has_passed() { return 1 }
@@ -86,6 +98,14 @@ fn perform(command: Command) -> u8 {
 }
 
 fn print_program(options: Compile) {
+  claim if succeeds and options.c {
+    any station.render returned text { io.printed() == text.bytes }
+  }
+
+  claim if succeeds and not options.c {
+    any listing.render returned text { io.printed() == text.bytes }
+  }
+
   book = read_rules(options.rules)
   program = compiler.compile(book)
   if options.c { print(station.render(program, book)) } else { print_listing(program, book) }
