@@ -1,6 +1,6 @@
 import tasks
 import ./compiler
-import ./model { random_sample }
+import ./model { random_sample, recorded }
 import ./parser
 import ./recording
 
@@ -35,6 +35,18 @@ test "a program that says false for unknown fails, and its first difference is s
   expect report.render().contains(
     "first at 2027-01-07T00:00:00Z, in calm\n  the monitor says false, and the history unknown\n"
   )
+}
+
+test "the report has the model's count of each verdict, for each rule" (seed: u32) {
+  sample = random_sample(seed)
+  book = parser.parse(sample.rules)
+  report = check(compiler.compile(book), book, recorded(sample.history, book)).render()
+  for at, rule in book.rules {
+    counts = [Verdict.yes, :no, :unknown].map(
+      verdict => "{sample.verdicts.count(verdicts => verdicts[at] == verdict)}"
+    )
+    expect report.lines()[2 + at].words().list().join(" ") == "{counts.join(" ")} {rule.name}"
+  }
 }
 
 test "holding more than was declared fails" {

@@ -84,3 +84,27 @@ test "bad input is refused before any verdict is printed" with scenarios {
     expect run_command("run rules series") == refusal("rules:2:10: `órói` isn't defined above")
   })
 }
+
+test "by default, rows more than 366 days apart are refused" with scenarios {
+  with_tool(() => {
+    write_file("rules", "tick 1d sensor x rule r = x < 1")
+    write_file("series", "time,x\n2027-01-01T00:00:00Z,0\n2028-01-02T00:00:00Z,0")
+    expect run_command("check rules series").exit_code == 0
+    write_file("series", "time,x\n2027-01-01T00:00:00Z,0\n2028-01-03T00:00:00Z,0")
+    expect run_command("check rules series") == refusal(
+      "series:3: this time is far from the one before it; if that's right, raise --max-gap"
+    )
+  })
+}
+
+const katla_rules: Str = embed "../examples/katla.rules"
+const katla_series: Str = embed "../examples/katla.csv"
+
+test "README.md's example passes its check" with scenarios {
+  with_tool(() => {
+    write_file("rules", katla_rules)
+    write_file("series", katla_series)
+    checked = run_command("check rules series")
+    expect checked.exit_code == 0 and checked.stdout.ends_with("Passed.\n")
+  })
+}

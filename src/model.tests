@@ -1,7 +1,10 @@
 // Makes random rules and histories for the other tests, with the verdicts that README.md's table
 // gives them. It's slow and plain, and must share no logic with the code.
 import random
+import time
 import ./reading { Readings }
+import ./recording { Recording }
+import ./rulebook { Rulebook }
 import ./verdict { Verdict }
 
 // `verdicts` has a list for each tick of the history, with a verdict for each rule.
@@ -19,6 +22,18 @@ pub fn random_sample(seed: u32) -> Sample {
   verdicts =
     List.filled_by(history.size, tick => models.map(model => verdict_of_rank[model.at(tick)]))
   Sample { rules, history, verdicts }
+}
+
+// Reads the history back from CSV. A tick with no readings gets no row, except at either end.
+pub fn recorded(history: [Readings], book: Rulebook) -> Recording {
+  var text = "time,s0,s1"
+  for tick, readings in history {
+    if 0 < tick < history.size - 1 and readings.all(reading => reading is none) { continue }
+    cells = readings.map(reading => if reading is some(level) { "{level}" } else { "" })
+    text += "\n{time.format(Moment.from_seconds(60 * tick))},{cells.join(",")}"
+  }
+
+  recording.read(text, book, 1h)
 }
 
 // A rule's text, and its verdict at each tick: 0 for false, 1 for unknown and 2 for true.

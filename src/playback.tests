@@ -1,22 +1,9 @@
 // Compares the monitor and the direct evaluator with a slow model of README.md's table. The model
 // reaches them only through the text of a rule, so this covers the parser too.
 import random
-import time
 import ./direct { Evaluator }
-import ./model { random_model, random_sample }
+import ./model { random_model, random_sample, recorded }
 import ./parser
-
-// Reads the history back from CSV. A tick with no readings gets no row, except at either end.
-fn recorded(history: [Readings], book: Rulebook) -> Recording {
-  var text = "time,s0,s1"
-  for tick, readings in history {
-    if 0 < tick < history.size - 1 and readings.all(reading => reading is none) { continue }
-    cells = readings.map(reading => if reading is some(level) { "{level}" } else { "" })
-    text += "\n{time.format(Moment.from_seconds(60 * tick))},{cells.join(",")}"
-  }
-
-  recording.read(text, book, 1h)
-}
 
 test "nested rules that share parts agree with the model at every tick" (seed: u32) {
   sample = random_sample(seed)
