@@ -1,10 +1,14 @@
 // Prints an update program and its memory requirement, for people to read.
+import ./compiler { is_translation }
 import ./program { Program, Wire }
 import ./rulebook { Rulebook }
 
 const digits = ascii_set("0123456789")
 
 pub fn render(program: Program, book: Rulebook, bytes: Int) -> Text {
+  proved require is_translation(program, book) and program.sensor_count == book.sensors.size
+  claim never panics except [Program.declared_values]
+
   var text = "Update program, run once every {book.tick()}\n  values  step\n"
   for at, names in names_by_step(program, book) {
     values = "{program.values_of(at)}".pad_start(8)
@@ -31,6 +35,9 @@ pub fn memory(program: Program, bytes: Int) -> Text {
 
 // Says what a step does, in one line.
 pub fn describe(program: Program, at: Size, sensors: [Text]) -> Text {
+  require at < program.steps.size, sensors.size == program.sensor_count
+  claim never panics
+
   name = step_name(program, at)
   reach = program.reaches[at]
   match program.steps[at] {
@@ -52,6 +59,8 @@ pub fn describe(program: Program, at: Size, sensors: [Text]) -> Text {
 }
 
 pub fn step_name(program: Program, at: Size) -> Text {
+  require at < program.steps.size
+
   match program.steps[at] {
     :timer(_) => "timer{at}"
     :queue(_) => "queue{at}"
@@ -78,6 +87,10 @@ fn with_sign(wire: Wire, name: Str) -> Text {
 
 // What the rules file calls each step.
 fn names_by_step(program: Program, book: Rulebook) -> List<List<Text>> {
+  proved require is_translation(program, book)
+  claim never panics
+  claim result.size == program.steps.size
+
   var names = List.filled(program.steps.size, List<Text>())
   for named in book.lets + book.rules {
     wire = program.wires[named.condition] else continue

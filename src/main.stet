@@ -83,6 +83,10 @@ fn main() -> u8 {
 
 // Returns the exit code.
 fn perform(command: Command) -> u8 {
+  claim if succeeds {
+    result == if any audit.check returned report { not report.has_passed() } { 1 } else { 0 }
+  }
+
   // `check` can't succeed without making its comparison.
   claim if succeeds and command is :check(_) {
     (result == 0) == any audit.check returned report { report.has_passed() }
@@ -112,6 +116,7 @@ fn print_program(options: Compile) {
 }
 
 fn print_listing(program: Program, book: Rulebook) {
+  proved require is_translation(program, book) and program.sensor_count == book.sensors.size
   claim if succeeds {
     any listing.render(shown, _, _) returned text {
       identical(shown, program) and io.printed() == text.bytes

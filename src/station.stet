@@ -7,8 +7,10 @@ import ./timer { Span }
 
 const helpers: Str = embed "station.c.txt"
 
+type Width = Int where 1 <= it <= 4
+
 // An unsigned number that's `width` bytes wide, or a ring of that many bytes.
-type Storage = number(width: Int, initial: Text) | ring(bytes: Int)
+type Storage = number(width: Width, initial: Text) | ring(bytes: Int)
 type Field { name: Text, storage: Storage }
 
 // The size of the struct, with any padding at its end.
@@ -23,6 +25,11 @@ pub fn declared_bytes(program: Program) -> Int {
 }
 
 pub fn render(program: Program, book: Rulebook) -> Text {
+  proved require program.sensor_count == book.sensors.size
+
+  // The exceptions add up the memory, which would take billions of steps to overflow.
+  claim never panics except [Program.declared_values, declared_bytes, prelude.Int.round_up]
+
   fields = layout(program)
   var lines = heading(program, book)
   lines += ["", helpers, "struct tremor_monitor \{"]
@@ -43,6 +50,7 @@ pub fn render(program: Program, book: Rulebook) -> Text {
   }
 
   lines.push("")
+  prove every wire in program.outputs { wire.step < program.steps.size }
   for at, wire in program.outputs { lines.push("  out[{at}] = {read_wire(program, wire)};") }
   lines.push("}\n")
   lines.join("\n")
@@ -66,6 +74,9 @@ fn layout(program: Program) -> List<Field> {
 }
 
 fn fields_of(program: Program, at: Size) -> List<Field> {
+  require at < program.steps.size
+  claim never panics
+
   name = step_name(program, at)
   reach = program.reaches[at]
   match program.steps[at] {
@@ -88,7 +99,8 @@ fn number(name: Str, largest: Span, initial: Int = 0) -> Field {
 
 fn Storage.bytes(self) -> Int {
   match self {
-    :number(bytes, _) | :ring(bytes) => bytes
+    :number(width, _) => width
+    :ring(bytes) => bytes
   }
 }
 
@@ -111,6 +123,9 @@ fn Field.initialization(self) -> Text {
 }
 
 fn statements(program: Program, at: Size) -> List<Text> {
+  require at < program.steps.size
+  claim never panics
+
   own = member(program, at)
   match program.steps[at] {
     :compare(c) => {
@@ -157,6 +172,9 @@ fn ring_arguments(program: Program, at: Size) -> Text {
 }
 
 fn read_wire(program: Program, wire: Wire) -> Text {
+  require wire.step < program.steps.size
+  claim never panics
+
   plain = member(program, wire.step)
   if wire.is_negated { "v_not({plain})" } else { plain }
 }
