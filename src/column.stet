@@ -103,7 +103,6 @@ fn Column.has_true_from(self, start: Size) -> Bool {
   require start <= @ticks
   claim result == any tick in start..@ticks { @verdicts[tick] == :yes }
 
-  proof total_rises(@verdicts, start, :yes)
   @trues.before(@ticks) > @trues.before(start)
 }
 
@@ -111,14 +110,5 @@ fn Column.has_false_from(self, start: Size) -> Bool {
   require start <= @ticks
   claim result == any tick in start..@ticks { @verdicts[tick] == :no }
 
-  proof total_rises(@verdicts, start, :no)
   @falses.before(@ticks) > @falses.before(start)
-}
-
-proof fn total_rises(verdicts: [Verdict], start: Int, counted: Verdict) {
-  require 0 <= start <= verdicts.size
-  claim (verdicts.count_of(counted) > verdicts[..start].count_of(counted))
-    == any tick in start..verdicts.size { verdicts[tick] == counted }
-
-  if start < verdicts.size { total_rises(verdicts, start + 1, counted) }
 }

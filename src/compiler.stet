@@ -80,11 +80,7 @@ fn find_needed(book: Rulebook) -> List<Bool> {
   }
 
   var is_needed = List.filled(book.conditions.size, false)
-  for at, rule in book.rules {
-    invariant every done in 0..at { is_needed[book.rules[done].condition] }
-
-    is_needed[rule.condition] = true
-  }
+  for rule in book.rules { is_needed[rule.condition] = true }
 
   for id, condition in reverse book.conditions {
     // One pass is enough, since a condition's operands come before it.

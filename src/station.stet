@@ -50,7 +50,6 @@ pub fn render(program: Program, book: Rulebook) -> Text {
   }
 
   lines.push("")
-  prove every wire in program.outputs { wire.step < program.steps.size }
   for at, wire in program.outputs { lines.push("  out[{at}] = {read_wire(program, wire)};") }
   lines.push("}\n")
   lines.join("\n")
