@@ -9,6 +9,15 @@
   at some time since then, or that it has held all along. The language has both, `once since` and
   `ever since`, and refuses a bare `since`. In `p for 10m once since q`, the ten minutes have to end
   after q, and may begin before it if p and q can hold together.
+- **What if there has been no quiet spell yet?** `p once since q` is true as soon as p holds, even if
+  q has never been recorded, so a station that starts during unrest raises the alarm. It could say
+  unknown until the first q, as `ever since` does.
+- **Should a series whose last line has no line end be refused?** It's accepted, as CSV allows. But
+  if a file was cut off inside its last cell, `0.9e2` is read as `0.9`, which may count as quiet.
+- **Do stations record leap seconds?** 23:59:60 is read as the next 00:00:00, so a series that has
+  both rows is refused. It could be given a tick of its own.
+- **Should `--max-gap` limit ticks too?** With `tick 1s`, a mistyped year in the last row is within
+  the default, and adds 31 million missed ticks. `check` takes some 20 seconds on those.
 - **Do stations mark a missed reading with a number, such as -999?** Every number is taken as a real
   reading, so such marks have to be blanked first.
 
@@ -17,7 +26,8 @@
 2. A missing reading never counts as a quiet one, or as any other: a verdict of true or false would
    be the same whatever the missing readings had been.
 3. The monitor never holds more values than the compiler declared.
-4. A part that is written twice is computed and stored once.
+4. A part that is written twice is computed and stored once. A chain groups from the left, so
+   `a and b` is a part of `a and b and c`, and not of `c and a and b`.
 5. The program that is printed is the program that was checked.
 
 ## Other rules
@@ -27,7 +37,7 @@
 - Both files are UTF-8, and their lines end with LF or CR LF. A rules file with any other line break
   is refused, even in a comment.
 - A name is defined once, before it's used. It may have any letters, and can't be a keyword or `time`.
-- A listing writes `sensor timer1 < 5` or `rule v1 = v0` for one that's named like a step.
+- A listing writes `sensor timer1 < 5` or `rule v1 = v0` if the name is like a step's.
 - A rules file needs at least one `rule`. A `let` that no rule uses takes no memory.
 - Readings and thresholds are compared as 64-bit floats. An infinite one is refused, except by the C,
   which takes an infinite reading as missing.

@@ -12,7 +12,8 @@ or unknown.
     tmp/main compile --c examples/katla.rules                 # the program as C11, for a station
 
 `check` compares the monitor with direct evaluation of the full history, at every tick. The exit
-code is 1 if that fails, and 2 for bad input or lost output.
+code is 1 if that fails, and 2 for bad input or if a command's output is lost. A closed pipe, as
+with `| head`, ends it quietly with 141.
 
 ## Rules
 
@@ -31,7 +32,7 @@ code is 1 if that fails, and 2 for bad input or lost output.
 | `p for 3m of 10m` | p held for at least 3 of them in all | a queue and a counter |
 | `p 10m ago` | p held at the tick 10 minutes before this one | a queue |
 | `p ever since q` | q held at some tick, and p at every later one | a latch |
-| `p once since q` | p held at some tick after the last one at which q did | a latch |
+| `p once since q` | p held at some tick, and q neither then nor later | a latch |
 
 These nest freely. Windows bind tightest, from left to right, then `since`, `and` and `or`. `not p
 for 5m` could mean two things, so it needs parentheses. A duration is a whole number of `ms`, `s`,
@@ -84,8 +85,13 @@ unknown:
   and unknown if it would take some of the window's unknown ticks to reach n.
 - A **latch** has one verdict, which starts as unknown.
 
-Windows of different lengths on the same input share a timer or a queue. The bytes are those of the
-C program's one struct, and leave out its code, its stack and the current readings.
+Windows of one kind on the same input share a timer or a queue, whatever their lengths. The compiler
+doesn't look for every condition that means the same. It doesn't regroup `a and b and c` to match
+`c and b and a`, so name such a part with `let`. And `p for 1d of 1d` takes a queue, where `p for 1d`
+takes a timer.
+
+The bytes are those of the C program's one struct, and leave out its code, its stack and the current
+readings.
 
 ## What's proved
 
@@ -115,10 +121,12 @@ verdict of the full history.
 **Commands** (src/timeline.stet, src/audit.stet and src/main.stet)
 - If `run` succeeds, its table is exactly a header, and then each tick's time with the verdicts of
   the full history. Reading a series and printing that table never panic.
-- `check` compares every rule at every tick with the verdict of the full history, and counts no
-  difference just when there's none. A compiled program always passes.
+- `check` compares every rule at every tick with the verdict of the full history, and passes just
+  when none differs. A compiled program always passes. A check that fails never exits with 0.
 - The listing and the C are made from a program with the verdicts of the rules that were read, and
   `check` runs the same program that it listed. That their text describes it is only tested.
+- If `compile` succeeds, it has printed exactly that text. Making it never panics, unless the total
+  of its memory overflows 64 bits.
 
 ## What's only tested
 
@@ -126,17 +134,20 @@ verdict of the full history.
 - **Reading text:** that a rule's text means what this page says, and that each line of a series
   becomes a row with the right time and levels, and with none for a blank, `NA` or `NaN`. Random
   rules and series are compared with a slow model.
-- **Sharing:** that different spellings of one condition are shared, and that an unused `let` is free.
+- **Sharing:** that `a and b` is shared with `b and a`, and a condition with its opposite, that an
+  unused `let` is free, and that no queue is longer than it need be.
 - **The listing.** A reader that has only its text follows it as this page explains, on random rules.
   Its verdicts and its count of values have to be the monitor's.
 - **The C,** which `check` doesn't run. On random rules, it has to give the proved monitor's verdicts
   in two ways:
   - In an interpreter, which needs no C compiler. It fails at any access outside a queue, a read of
-    what was never set, or an integer that would wrap, and compares the struct's size with the
-    declared bytes.
+    what was never set, an integer that would wrap, or a constant that compilers could round
+    differently. It also compares the struct's size with the declared bytes.
   - Built by `cc`, if there is one: optimized, and again with a fence after each queue and traps for
-    undefined behavior. No station's own compiler or processor is tried, but any C compiler checks
-    that the struct fits in the declared bytes.
-- **The command line:** that its commands, files and options reach the proved code, and the exit codes.
+    undefined behavior. Some thresholds are also tried with x87 arithmetic and with single-precision
+    constants. No station's own compiler or processor is tried, but any C compiler checks that the
+    struct fits in the declared bytes.
+- **The command line:** that its commands, files and options reach the proved code, and the other
+  exit codes.
 - **The wording** of messages, times and `check`'s report, and that report's tallies.
-- **That nothing else panics:** writing the listing and the C, and `check`'s comparison.
+- **That `check`'s comparison never panics,** and that an outage's length costs it no memory.
