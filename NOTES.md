@@ -46,4 +46,5 @@
 - A row that's off the ticks, repeated or out of order is refused, and never moved to a near tick.
 - A mistake in either file stops the command before it prints any verdict.
 - Times are read to the microsecond, and printed in UTC. A leap second is read as the one after it.
-- `run` and `check` keep a queued verdict in a byte, where the C packs four into one.
+- `run` and `check` keep a queued verdict in a byte, where the C packs four into one. So the longest
+  queue takes them 4 GB, however short the series.

@@ -122,7 +122,8 @@ verdict of the full history.
 - If `run` succeeds, its table is exactly a header, and then each tick's time with the verdicts of
   the full history. Reading a series and printing that table never panic.
 - `check` compares every rule at every tick with the verdict of the full history, and passes just
-  when none differs. A compiled program always passes. A check that fails never exits with 0.
+  when none differs. A compiled program always passes. The exit code that `check` chooses is 0 just
+  when it has passed.
 - The listing and the C are made from a program with the verdicts of the rules that were read, and
   `check` runs the same program that it listed. That their text describes it is only tested.
 - If `compile` succeeds, it has printed exactly that text. Making it never panics, unless the total
@@ -147,7 +148,7 @@ verdict of the full history.
     undefined behavior. Some thresholds are also tried with x87 arithmetic and with single-precision
     constants. No station's own compiler or processor is tried, but any C compiler checks that the
     struct fits in the declared bytes.
-- **The command line:** that its commands, files and options reach the proved code, and the other
-  exit codes.
+- **The command line:** that its commands, files and options reach the proved code, and that the
+  program exits with the right codes.
 - **The wording** of messages, times and `check`'s report, and that report's tallies.
 - **That `check`'s comparison never panics,** and that an outage's length costs it no memory.

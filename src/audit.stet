@@ -117,6 +117,13 @@ fn Report.compare(edit self, moment: Moment, rule: Size, monitored: Verdict, dir
 
 pub fn Report.has_passed(self) -> Bool { @differences == 0 and @most_held <= @declared }
 
+pub fn Report.exit_code(self) -> u8 {
+  // This is claimed here, since no command can reach a check that fails.
+  claim (result == 0) == @has_passed()
+
+  if @has_passed() { 0 } else { 1 }
+}
+
 pub fn Report.render(self) -> Text {
   var lines: List<Text> = [
     "Checked against direct evaluation of {@ticks.with_noun("tick", "ticks")}",

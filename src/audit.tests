@@ -31,7 +31,7 @@ test "a faithful program passes" {
 
 test "a program that says false for unknown fails, and its first difference is shown" {
   report = check_as_compiled("not (x < 1 within 2m)")
-  expect not report.has_passed() and report.differences == 4
+  expect not report.has_passed() and report.differences == 4 and report.exit_code() == 1
   expect report.render().contains(
     "first at 2027-01-07T00:00:00Z, in calm\n  the monitor says false, and the history unknown\n"
   )

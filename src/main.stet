@@ -65,13 +65,6 @@ spec fn was_read(series: Recording) -> Bool {
 }
 
 fn main() -> u8 {
-  // The exit code is never 0 after a check that failed, and only such a check makes it 1.
-  claim if any audit.check returned report { not report.has_passed() } {
-    result != 0
-  } else {
-    result != 1
-  }
-
   command = cli.read<Command>("tremor") catch e { return cli.report(e) }
   perform(command) catch e {
     match e {
@@ -83,18 +76,17 @@ fn main() -> u8 {
 
 // Returns the exit code.
 fn perform(command: Command) -> u8 {
-  claim if succeeds {
-    result == if any audit.check returned report { not report.has_passed() } { 1 } else { 0 }
-  }
-
-  // `check` can't succeed without making its comparison.
+  // The exit code of `check` comes from the report of its comparison.
   claim if succeeds and command is :check(_) {
-    (result == 0) == any audit.check returned report { report.has_passed() }
+    last audit.check returned report
+      and last audit.Report.exit_code(judged) returned code
+      and identical(judged, report)
+      and result == code
   }
 
   match command {
     :compile(options) => print_program(options)
-    :check(replay) => if not print_check(replay).has_passed() { return 1 }
+    :check(replay) => return print_check(replay).exit_code()
     :run(replay) => print_verdicts(replay)
   }
 
