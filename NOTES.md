@@ -1,36 +1,28 @@
 # Notes
 
 ## Open questions
-- **What came before the first reading?** SPEC.md doesn't say. Those ticks count as missed, so a
-  station that has just started says unknown, and not true, to "quiet for ten minutes".
-- **How clever is unknown?** Each part of a rule is judged by itself (Kleene's logic). So
-  `x > 1 or x <= 1` is unknown when x is missing, though any reading would make it true.
-- **What is "high for ten minutes since the last quiet spell"?** It may mean that this has happened
-  at some time since then, or that it has held all along. The language has both, `once since` and
-  `ever since`, and refuses a bare `since`. In `p for 10m once since q`, the ten minutes have to end
-  after q, and may begin before it if p and q can hold together.
-- **What if there has been no quiet spell yet?** `p once since q` is true as soon as p holds, even if
-  q has never been recorded, so a station that starts during unrest raises the alarm. It could say
-  unknown until the first q, as `ever since` does.
-- **Should a series whose last line has no line end be refused?** It's accepted, as CSV allows. But
-  if a file was cut off inside its last cell, `0.9e2` is read as `0.9`, which may count as quiet.
-- **Do stations record leap seconds?** 23:59:60 is read as the next 00:00:00, so a series that has
-  both rows is refused. It could be given a tick of its own.
-- **Should `--max-gap` limit ticks too?** With `tick 1s`, a mistyped year in the last row is within
-  the default, and adds 31 million missed ticks. `check` takes some 20 seconds on those.
-- **Do stations mark a missed reading with a number, such as -999?** Every number is taken as a real
-  reading, so such marks have to be blanked first.
+None.
 
 ## Rules that must always hold
 1. At every tick, the monitor gives the same true, false or unknown verdict as the full history.
-2. A missing reading never counts as a quiet one, or as any other: a verdict of true or false would
-   be the same whatever the missing readings had been.
-3. The monitor never holds more values than the compiler declared.
+2. A missing or out-of-range reading never counts as a quiet one, or as any other: a verdict of true
+   or false would be the same whatever those readings had been, within any range that's declared.
+3. The monitor never holds more values than the compiler declared, kept readings included.
 4. A part that is written twice is computed and stored once. A chain groups from the left, so
    `a and b` is a part of `a and b and c`, and not of `c and a and b`.
 5. The program that is printed is the program that was checked.
+6. A measure never drifts or overflows. However long a station has run, its verdict is the one that
+   exact arithmetic gives on the full history.
 
 ## Other rules
+- Each part of a rule is judged by itself. So `x > 1 or x <= 1` is unknown when x is missing.
+- A range's step is positive, both ends are multiples of it, and the first is below the second.
+- `mean` and `change` need a sensor with a range, and round each reading to the nearest step.
+- A comparison of measures is true or false only if it's so from each side's least possible value to
+  its greatest. It's refused if a multiplier isn't positive, or a station couldn't compute it exactly.
+- All measures of a sensor share one queue of its readings, and a range alone keeps none.
+- A tick's work doesn't grow with a window's length, in `check` either.
+- `mean`, `change`, `from`, `to` and `step` can be names.
 - A window is at most 4,294,967,295 ticks, since a station's counters have at most 32 bits.
 - A tick is at most about 36,000 years.
 - Parentheses nest fewer than 500 deep.
@@ -45,6 +37,7 @@
 - A series needs at least one row, and a column for every declared sensor. Other columns are ignored.
 - A row that's off the ticks, repeated or out of order is refused, and never moved to a near tick.
 - A mistake in either file stops the command before it prints any verdict.
-- Times are read to the microsecond, and printed in UTC. A leap second is read as the one after it.
+- Times are read to the microsecond, and printed in UTC. A leap second is read as the one after it,
+  so a series that has both is refused.
 - `run` and `check` keep a queued verdict in a byte, where the C packs four into one. So the longest
   queue takes them 4 GB, however short the series.
