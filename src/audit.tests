@@ -74,7 +74,7 @@ test "whatever the rules, an outage takes no memory for each of its ticks" (
   second: u8,
 ) {
   book = parser.parse(random_sample(seed).rules)
-  levels = "{first % 3},{second % 3}"
-  text = "time,s0,s1\n2027-01-01T00:00:00Z,{levels}\n2027-01-04T00:00:00Z,{levels}"
+  levels = "{first % 3},{second % 3},{first / 3 % 3},{second / 3 % 3}"
+  text = "time,s0,s1,s2,s3\n2027-01-01T00:00:00Z,{levels}\n2027-01-04T00:00:00Z,{levels}"
   expect passes_in_a_megabyte(book, recording.read(text, book, 72h))
 }

@@ -1,11 +1,11 @@
-import ./reading { Comparison, Threshold }
+import ./reading { Comparison, Sensor, Threshold }
 import ./rulebook { Named }
 
 test "a missed reading interrupts a quiet spell without ending it" {
   quiet = Comparison { sensor: 0, relation: :below, threshold: Threshold(1.0) }
   var evaluator = Evaluator(Rulebook {
     tick_ms: 1000,
-    sensors: ["tremor"],
+    sensors: [Sensor { name: "tremor" }],
     conditions: [:compare(quiet), :throughout(0, 2)],
     rules: [Named { name: "quiet_spell", condition: 1 }],
   })

@@ -1,6 +1,7 @@
 // Prints an update program and its memory requirement, for people to read.
 import ./compiler { is_translation }
 import ./program { Program, Wire }
+import ./reading { Sensor }
 import ./rulebook { Rulebook }
 
 const digits = ascii_set("0123456789")
@@ -20,6 +21,10 @@ pub fn render(program: Program, book: Rulebook, bytes: Int) -> Text {
     }
   }
 
+  ranges =
+    book.sensors.filter_map(sensor => "  {sensor_name(sensor)} {(try sensor.range).text()}\n")
+  if not ranges.is_empty() { text += "\nRanges\n{ranges.join("")}" }
+
   text += "\nVerdicts\n"
   for at, rule in book.rules {
     text += "  {marked("rule", rule.name)} = {wire_name(program, program.outputs[at])}\n"
@@ -34,7 +39,7 @@ pub fn memory(program: Program, bytes: Int) -> Text {
 }
 
 // Says what a step does, in one line.
-pub fn describe(program: Program, at: Size, sensors: [Text]) -> Text {
+pub fn describe(program: Program, at: Size, sensors: [Sensor]) -> Text {
   require at < program.steps.size, sensors.size == program.sensor_count
   claim never panics
 
@@ -42,7 +47,7 @@ pub fn describe(program: Program, at: Size, sensors: [Text]) -> Text {
   reach = program.reaches[at]
   match program.steps[at] {
     :compare(c) =>
-      "{name} = {marked("sensor", sensors[c.sensor])} {c.relation.symbol} {c.threshold.level()}"
+      "{name} = {sensor_name(sensors[c.sensor])} {c.relation.symbol} {c.threshold.level()}"
     :both(a, b) => "{name} = {wire_name(program, a)} and {wire_name(program, b)}"
     :timer(a) => "{name}: ticks since {wire_name(program, a)}, up to {reach}"
     :within(timer, span) => "{name} = {step_name(program, timer)} < {span}"
@@ -76,6 +81,8 @@ fn marked(kind: Str, name: Str) -> Text {
   is_like_a_step = stem != name and stem is "v" | "timer" | "queue" | "counter" | "latch"
   if is_like_a_step { "{kind} {name}" } else { name }
 }
+
+fn sensor_name(sensor: Sensor) -> Text { marked("sensor", sensor.name) }
 
 fn wire_name(program: Program, wire: Wire) -> Text {
   with_sign(wire, step_name(program, wire.step))

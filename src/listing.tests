@@ -42,7 +42,8 @@ fn expect_listing_follows_monitor(rules: Str, history: [Readings]) {
   var monitor = Monitor(program), reader = ListingReader(render(program, book, bytes: 0))
   for readings in history {
     monitor.tick(readings)
-    reader.tick(Map.of_pairs(List.filled_by(readings.size, at => (book.sensors[at], readings[at]))))
+    levels = List.filled_by(readings.size, at => (book.sensors[at].name, readings[at]))
+    reader.tick(Map.of_pairs(levels))
     for at, rule in book.rules { expect reader.verdict(rule.name) == monitor.verdict(at) }
     expect reader.held_counts() == reader.printed_counts
     expect reader.held_counts().sum() == reader.printed_total

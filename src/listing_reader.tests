@@ -12,8 +12,11 @@ const verdict_of_rank: List<Verdict> = [:no, :unknown, :yes]
 // `words` are those after the name and its `=` or `:`.
 type Line { name: Text, words: List<Text> }
 
+type Limits { first: F64, second: F64 }
+
 pub type ListingReader {
   steps: List<Line> = [],
+  ranges: Map<Text, Limits> = Map(),
   outputs: List<Line> = [],
   // Every value that each step holds. Nothing else lasts from one tick to the next.
   memory: Map<Text, List<Int>> = Map(),
@@ -22,8 +25,19 @@ pub type ListingReader {
 }
 
 pub fn ListingReader.new(listing: Str) -> ListingReader {
-  [steps, outputs, total] = listing.split_text("\n\n") else panic("a listing has three parts")
+  (steps, ranges, outputs, total) = match listing.split_text("\n\n") {
+    [steps, ranges, outputs, total] => (steps, ranges, outputs, total)
+    [steps, outputs, total] => (steps, "Ranges", outputs, total)
+    else => panic("a listing has three parts, and perhaps its ranges")
+  }
+
   var reader = ListingReader { printed_total: number(words_of(total)[1]) }
+  for text in ranges.lines()[1..] {
+    [sensor, "from", first, "to", second, "step", _] =
+      words_of(text.trim_prefix("  sensor ")) else panic("expected a range")
+    reader.ranges[sensor] = Limits { first: real(first), second: real(second) }
+  }
+
   for text in steps.lines()[2..] {
     words = words_of(text)
     step = Line { name: words[1], words: words[2..] }
@@ -49,6 +63,8 @@ fn words_of(line: Str) -> List<Text> {
 }
 
 fn number(word: Str) -> Int { word.to_int() else panic("expected a whole number") }
+
+fn real(word: Str) -> F64 { word.to_float() else panic("expected a number") }
 
 fn first_values(step: Line) -> List<Int> {
   match step.words {
@@ -87,15 +103,21 @@ fn ListingReader.next_values(self, step: Line, levels: Map<Text, Level?>) -> Lis
       [[counts[0], @window_of(counter) - counts[1]].count(count => count >= number(n))]
     }
     [sensor, relation, threshold] | ["sensor", sensor, relation, threshold] => [
-      compared(levels.get(sensor) else panic("there's no such sensor"), relation, threshold),
+      compared(@reading(sensor, levels), relation, threshold),
     ]
     else => panic("README.md doesn't explain this step")
   }
 }
 
+fn ListingReader.reading(self, sensor: Str, levels: Map<Text, Level?>) -> Level? {
+  level = try (levels.get(sensor) else panic("there's no such sensor"))
+  limits = @ranges.get(sensor) else return level
+  if level < limits.first or level > limits.second { none } else { level }
+}
+
 fn compared(reading: Level?, relation: Str, threshold: Str) -> Int {
   level = reading else return unknown
-  limit = threshold.to_float() else panic("expected a threshold")
+  limit = real(threshold)
   holds = match relation {
     "<" => level < limit
     ">" => level > limit

@@ -108,3 +108,49 @@ test "README.md's example passes its check" with scenarios {
     expect checked.exit_code == 0 and checked.stdout.ends_with("Passed.\n")
   })
 }
+
+fn expect_verdicts(rules: Str, series: Str, expected: Str) {
+  with_tool(() => {
+    write_file("rules", rules)
+    write_file("series", series)
+    expect run_command("run rules series") == CommandResult { stdout: "{expected}\n" }
+    expect run_command("check rules series").exit_code == 0
+  })
+}
+
+test "a reading outside its sensor's range is missing" with scenarios {
+  rules = """
+    tick 1m
+    sensor tremor from 0 to 50 step 0.01, step
+    rule quiet = tremor < 1
+    rule possible = tremor <= 50
+    rule change = step < 1
+    """
+  series = """
+    time,tremor,step
+    2027-01-07T03:00:00Z,0,0
+    2027-01-07T03:01:00Z,-999,-999
+    2027-01-07T03:02:00Z,0.999,1
+    2027-01-07T03:03:00Z,50,50
+    2027-01-07T03:04:00Z,50.001,0
+    2027-01-07T03:05:00Z,-0.001,0
+    """
+  expected = """
+    time,quiet,possible,change
+    2027-01-07T03:00:00Z,true,true,true
+    2027-01-07T03:01:00Z,unknown,unknown,true
+    2027-01-07T03:02:00Z,true,true,false
+    2027-01-07T03:03:00Z,false,true,false
+    2027-01-07T03:04:00Z,unknown,unknown,true
+    2027-01-07T03:05:00Z,unknown,unknown,true
+    """
+  expect_verdicts(rules, series, expected)
+}
+
+test "a bad range is refused" with scenarios {
+  with_tool(() => {
+    write_file("rules", "tick 1m\nsensor x from 0 to 1 step 0.3\nrule high = x > 0.5\n")
+    expect run_command("compile rules")
+      == refusal("rules:2:10: both ends of a range have to be multiples of its step")
+  })
+}

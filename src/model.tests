@@ -10,10 +10,23 @@ import ./verdict { Verdict }
 // `verdicts` has a list for each tick of the history, with a verdict for each rule.
 pub data Sample { rules: Text, history: List<Readings>, verdicts: List<List<Verdict>> }
 
+pub const declarations =
+  "tick 1m sensor s0, s1, s2 from -0.5 to 2 step 0.25, s3 from 0.3 to 1.5 step 0.1"
+
+// The ranges of s2 and s3, in thousandths.
+type Scale { low: Int, high: Int }
+
+const scales: List<Scale?> = [
+  none,
+  none,
+  Scale { low: -500, high: 2000 },
+  Scale { low: 300, high: 1500 },
+]
+
 pub fn random_sample(seed: u32) -> Sample {
   var rng = random.new(seed)
   history = random_history(edit rng)
-  var rules = "tick 1m sensor s0, s1", models = List<Model>()
+  var rules: Text = declarations, models = List<Model>()
   for rule, depth in [1, 1, 1, 2, 3, 4] {
     models.push(random_model(edit rng, history, depth))
     rules += "\nrule r{rule} = {models[rule].text}"
@@ -26,7 +39,7 @@ pub fn random_sample(seed: u32) -> Sample {
 
 // Reads the history back from CSV. A tick with no readings gets no row, except at either end.
 pub fn recorded(history: [Readings], book: Rulebook) -> Recording {
-  var text = "time,s0,s1"
+  var text = "time,s0,s1,s2,s3"
   for tick, readings in history {
     if 0 < tick < history.size - 1 and readings.all(reading => reading is none) { continue }
     cells = readings.map(reading => if reading is some(level) { "{level}" } else { "" })
@@ -61,12 +74,20 @@ fn best_start(now: Int, start: fn(Int) -> Int, kept: fn(Int) -> Int) -> Int {
   best
 }
 
+fn thousandths(level: F64) -> Int {
+  (level * 1000.0).round().to_int() else panic("levels are small")
+}
+
 fn random_comparison(edit rng: random.Rng, history: [Readings]) -> Model {
-  (sensor, relation, threshold) = (rng.below(2), rng.below(4), F64(rng.below(3)))
+  (sensor, relation, threshold) = (rng.below(4), rng.below(4), F64(rng.below(3)))
   Model {
     text: "s{sensor} {["<", "<=", ">", ">="][relation]} {threshold}",
     ranks: history.map(readings => {
       x = readings[sensor] else return 1
+      if scales[sensor] is some(scale) and not scale.low <= thousandths(x) <= scale.high {
+        return 1
+      }
+
       if [x < threshold, x <= threshold, x > threshold, x >= threshold][relation] { 2 } else { 0 }
     }),
   }
@@ -104,15 +125,22 @@ fn Model.new(text: Str, size: Int, rank: fn(Int) -> Int) -> Model {
 // Levels and outages come in runs, so that long windows are sometimes filled.
 fn random_history(edit rng: random.Rng) -> List<Readings> {
   run_length = 1 + rng.below(8)
-  var history = List<Readings>(), readings: Readings = [0.0, 2.0]
+  var history = List<Readings>(), readings: Readings = [0.0, 2.0, 1.0, 1.0]
   for _ in 0..60 {
-    for edit reading in readings {
+    for sensor, scale in scales {
       if rng.below(run_length) > 0 { continue }
-      reading = if rng.below(5) == 0 { none } else { F64(rng.below(3)) }
+      readings[sensor] = if rng.below(5) == 0 { none } else { random_level(edit rng, scale) }
     }
 
     history.push(readings)
   }
 
   history
+}
+
+// A sensor with a range often reads one of its ends, or just beyond it.
+fn random_level(edit rng: random.Rng, range: Scale?) -> F64 {
+  scale = range else return F64(rng.below(3))
+  near = [scale.low, scale.high, 1000, 25 * rng.below(80)][rng.below(4)]
+  F64(near + 25 * (rng.below(5) - 2)) / 1000.0
 }

@@ -1,16 +1,20 @@
 // Reads a rules file. README.md describes the language, whose grammar is:
 //
 //   file        = "tick" duration statement*
-//   statement   = "sensor" name ("," name)* | ("let" | "rule") name "=" condition
+//   statement   = "sensor" declaration ("," declaration)* | ("let" | "rule") name "=" condition
+//   declaration = name ["from" number "to" number "step" number]
 //   condition   = conjunction ("or" conjunction)*
 //   conjunction = since ("and" since)*
 //   since       = term [("ever" | "once") "since" term]
 //   term        = "not" atom | atom window*
 //   window      = "for" duration ["of" duration] | "within" duration | duration "ago"
 //   atom        = sensor relation number | name | "(" condition ")"
+import decimal
 import scan
 import unicode
-import ./reading { Comparison, Level, Relation, Threshold }
+import ./fraction { Fraction }
+import ./range { BadRange, Range }
+import ./reading { Comparison, Level, Relation, Sensor, Threshold }
 import ./rulebook { Condition, Id, Named, Rulebook, TickMs }
 import ./timer { Span }
 
@@ -35,16 +39,14 @@ type Parser {
   input: scan.Scanner,
   tick_ms: TickMs,
   names: Map<Text, Meaning> = Map(),
-  sensors: List<Text> = [],
+  sensors: List<Sensor> = [],
   conditions: List<Condition> = [],
   lets: List<Named> = [],
   rules: List<Named> = [],
 }
   // What has been read so far would make a valid Rulebook.
   claim every id, condition in @conditions { condition.is_valid_at(id) }
-  claim every condition in @conditions {
-    if condition is :compare(c) { c.sensor < @sensors.size }
-  }
+  claim every condition in @conditions { condition.suits(@sensors) }
   claim every named in @lets { named.condition < @conditions.size }
   claim every rule in @rules { rule.condition < @conditions.size }
   claim every _, meaning in @names {
@@ -98,8 +100,9 @@ fn Parser.statement(edit self) {
   if @eat("sensor") {
     loop {
       name = @new_name()
+      range = read_range(edit @input)
       @names[name] = :sensor(@sensors.size)
-      @sensors.push(name)
+      @sensors.push(Sensor { name, range })
       if not @input.eat_token(",") { return }
     }
   }
@@ -243,7 +246,8 @@ fn Parser.comparison(edit self, sensor: Size) -> Id {
     if not @input.eat_token(relation.symbol) { continue }
     (start, token) = eat_token(edit @input, is_number_char)
     level: Level = token.to_float() else fail @input.error_at(start, "expected a number")
-    return @add(:compare(Comparison { sensor, relation, threshold: Threshold(level) }))
+    range = @sensors[sensor].range
+    return @add(:compare(Comparison { sensor, range, relation, threshold: Threshold(level) }))
   }
 
   fail error_ahead(@input, "expected <, <=, > or >= after a sensor")
@@ -262,13 +266,38 @@ fn Parser.span(edit self) -> Span {
 
 fn Parser.add(edit self, condition: Condition) -> Id {
   proved require condition.is_valid_at(@conditions.size)
-  proved require if condition is :compare(c) { c.sensor < @sensors.size }
+  proved require condition.suits(@sensors)
 
   @conditions.push(condition)
   @conditions.size - 1
 }
 
 fn Parser.eat(edit self, keyword: Str) -> Bool { eat_keyword(edit @input, keyword) }
+
+// Its words aren't reserved, since no name can follow a sensor's.
+fn read_range(edit input: scan.Scanner) -> Range? {
+  if next_word(input) is not "from" | "to" | "step" { return none }
+  before = input
+  first = range_number(edit input, "from")
+  second = range_number(edit input, "to")
+  step = range_number(edit input, "step")
+  Range(first, second, step) catch problem { fail error_ahead(before, problem.message) }
+}
+
+fn range_number(edit input: scan.Scanner, keyword: Str) -> Fraction {
+  // This points at where the range stops, since the next token may be lines below.
+  if not eat_keyword(edit input, keyword) {
+    fail input.error("expected `{keyword}`, as in the range `from 0 to 50 step 0.01`")
+  }
+
+  end = input.offset()
+  (start, token) = eat_token(edit input, is_number_char)
+  if decimal.split(token) is none {
+    fail input.error_at(end, "expected a number after this range's `{keyword}`")
+  }
+
+  Fraction.read(token) else fail input.error_at(start, BadRange.too_many_digits.message)
+}
 
 fn duration_ms(edit input: scan.Scanner) -> Int {
   (start, token) = eat_token(edit input, is_number_char)

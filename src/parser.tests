@@ -50,7 +50,9 @@ test "names may be Icelandic or start with a keyword, and comments are skipped" 
   book = parse(
     "\u{feff}# Katla\r\ntick 5s\r\nsensor órói # RSAM\r\nlet notað = órói > 1 rule format = notað"
   )
-  expect book.tick_ms == 5000 and book.sensors == ["órói"] and book.rules[0].name == "format"
+  expect book.tick_ms == 5000
+    and book.sensors == [Sensor { name: "órói" }]
+    and book.rules[0].name == "format"
 }
 
 test "a mistake in a condition is reported where it is" {
@@ -85,6 +87,45 @@ test "a mistake in the declarations" {
   expect complaint("tick 1s sensor time") == "1:16: `time` is a reserved word"
   expect complaint("tick 1s sensor 3x") == "1:16: expected a name"
   expect complaint("tick 1s rule r = " + "(".repeat(5000)).ends_with("nest too deeply")
+}
+
+test "a range is counted in steps" {
+  book = parse("tick 1s sensor x from -1.5 to 5e1 step 0.25, y rule r = x < 1")
+  expect book.sensors[0].range is some(range) and (range.low, range.high) == (-6, 200)
+  expect book.sensors[0].range?.text() == "from -1.5 to 50 step 0.25"
+  expect book.sensors[1] == Sensor { name: "y" }
+}
+
+test "a mistake in a range is reported on its line, with that word" {
+  too_many_digits = BadRange.too_many_digits.message
+  (range, expected) = each(
+    ("from 0 to 1 step 0", "10: a range's step has to be positive"),
+    ("from 1 to 0 step -1", "10: a range's step has to be positive"),
+    ("from 0 to 1 step 0.3", "10: both ends of a range have to be multiples of its step"),
+    ("from 0.05 to 1 step 0.1", "10: both ends of a range have to be multiples of its step"),
+    ("from 1 to 1.0 step 1", "10: a range's first end has to be below its second"),
+    ("from 2 to 1 step 1", "10: a range's first end has to be below its second"),
+    ("from 0 to 1e12 step 0.001", "10: {too_many_digits}"),
+    ("from -1e13 to 0 step 0.25", "10: {too_many_digits}"),
+    ("from 0 to 1e999 step 1", "20: {too_many_digits}"),
+    ("from 0 to 1e-18 step 1e-19", "31: {too_many_digits}"),
+    ("from 0 to 1", "21: expected `step`, as in the range `from 0 to 50 step 0.01`"),
+    ("step 1", "9: expected `from`, as in the range `from 0 to 50 step 0.01`"),
+    ("from 0 to inf step 1", "19: expected a number after this range's `to`"),
+    ("from 0 to 1 step", "26: expected a number after this range's `step`"),
+  )
+  expect complaint("tick 1s\nsensor x {range}\nrule r = x < 1") == "2:{expected}"
+  expect expected.contains("range")
+}
+
+test "the words of ranges and measures can be names" {
+  name = each("from", "to", "step", "mean", "change")
+  statements = each(
+    "sensor x, {name} rule r = {name} < 1",
+    "sensor {name} from 0 to 1 step 1 rule r = {name} < 1",
+    "sensor x let {name} = x < 1 rule r = ({name}) and {name} for 2s",
+  )
+  expect complaint("tick 1s {statements}") == "accepted"
 }
 
 test "a damaged file is read or refused, with no panic" (position: u16, replacement: Char?) {

@@ -2,7 +2,7 @@
 // reaches them only through the text of a rule, so this covers the parser too.
 import random
 import ./direct { Evaluator }
-import ./model { random_model, random_sample, recorded }
+import ./model { declarations, random_model, random_sample, recorded }
 import ./parser
 
 test "nested rules that share parts agree with the model at every tick" (seed: u32) {
@@ -25,8 +25,8 @@ test "nested rules that share parts agree with the model at every tick" (seed: u
 
 test "a station that has heard nothing says unknown to every rule" (seed: u32) {
   var rng = random.new(seed)
-  silence: List<Readings> = List.filled(30, [none, none])
-  book = parser.parse("tick 1m sensor s0, s1 rule r = {random_model(edit rng, [], 3).text}")
+  silence: List<Readings> = List.filled(30, [none, none, none, none])
+  book = parser.parse("{declarations} rule r = {random_model(edit rng, [], 3).text}")
   series = recorded(silence, book)
   var playback = Playback(compiler.compile(book), series)
   while playback.advance() { expect playback.verdict(0) == :unknown }

@@ -1,10 +1,13 @@
 // What sensors report, and the thresholds that it's compared with.
+import ./range { Range }
 import ./verdict { Verdict }
 
 pub type Level = F64 where it.is_finite()
 
 // One tick's level from each sensor, or none where the reading was missed.
 pub type Readings = List<Level?>
+
+pub data Sensor { name: Text, range: Range? = none }
 
 // A level that's held as bits, so that it can be part of a Map's key.
 pub type Threshold { bits: u64 } where F64.from_bits(bits).is_finite()
@@ -18,6 +21,11 @@ pub fn Threshold.new(level: Level) -> Threshold {
 
 pub fn Threshold.level(self) -> Level { F64.from_bits(@bits) }
 
+pub spec fn is_missing(reading: Level?, range: Range?) -> Bool {
+  level = reading else return true
+  range is some(declared) and (level < declared.floor.level() or level > declared.ceiling.level())
+}
+
 // The longer symbols come first, since the parser tries them in order.
 pub table Relation | symbol: Str {
   at_most          | "<="
@@ -26,7 +34,8 @@ pub table Relation | symbol: Str {
   above            | ">"
 }
 
-pub data Comparison { sensor: Size, relation: Relation, threshold: Threshold }
+// `range` is the sensor's.
+pub data Comparison { sensor: Size, range: Range? = none, relation: Relation, threshold: Threshold }
 
 // The comparison's verdict on one tick's readings.
 pub spec fn Comparison.verdict(self, readings: [Level?]) -> Verdict {
@@ -34,10 +43,11 @@ pub spec fn Comparison.verdict(self, readings: [Level?]) -> Verdict {
 }
 
 pub fn Comparison.judge(self, reading: Level?) -> Verdict {
-  // A comparison is unknown just when its reading is missing.
-  claim (result == :unknown) == (reading is none)
+  // A comparison is unknown just when its reading is missing or out of range.
+  claim (result == :unknown) == is_missing(reading, @range)
 
   level = reading else return :unknown
+  if @range is some(range) and not range.has(level) { return :unknown }
   Verdict.known(match @relation {
     :at_most => level <= @threshold.level()
     :at_least => level >= @threshold.level()

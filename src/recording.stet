@@ -102,7 +102,7 @@ pub fn read(text: Str, book: Rulebook, max_gap: Duration) -> Recording {
 fn read_rows(text: Str, book: Rulebook, max_gap: Duration) -> Recording {
   var sheet = Sheet(text)
   time_column = sheet.find_column("time")
-  sensor_columns = book.sensors.map(name => sheet.find_column(name))
+  sensor_columns = book.sensors.map(sensor => sheet.find_column(sensor.name))
 
   // A check of no ticks would pass, and show nothing.
   no_rows = sheet.mistake("there are no rows below the header")

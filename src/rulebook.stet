@@ -1,5 +1,6 @@
 // The scientists' rules as they were written, and what they mean for a full history.
-import ./reading { Comparison, Readings }
+import ./range { Range }
+import ./reading { Comparison, Readings, Sensor }
 import ./timer { Span }
 import ./verdict { Verdict, both, either }
 import ./windows
@@ -29,6 +30,15 @@ pub fn Condition.is_valid_at(self, id: Int) -> Bool {
   }
 }
 
+// The condition reads only these sensors, and has the ranges that they declare.
+pub fn Condition.suits(self, sensors: [Sensor]) -> Bool {
+  if self is :compare(c) { declares(sensors, c.sensor, c.range) } else { true }
+}
+
+fn declares(sensors: [Sensor], sensor: Size, range: Range?) -> Bool {
+  sensor < sensors.size and sensors[sensor].range == range
+}
+
 pub data Named { name: Text, condition: Id }
 
 // The limit is a Duration's, which is about 36,000 years.
@@ -37,15 +47,13 @@ pub type TickMs = Int where 1 <= it <= (1 << 60) / 1000
 // The conditions are a list and not a tree, so a name that's used twice doesn't double their size.
 pub data Rulebook {
   tick_ms: TickMs,
-  sensors: List<Text>,
+  sensors: List<Sensor>,
   conditions: List<Condition>,
   lets: List<Named> = [],
   rules: List<Named>,  // These are the conditions whose verdicts are reported.
 }
   where every id, condition in conditions { condition.is_valid_at(id) },
-    every condition in conditions {
-      if condition is :compare(c) { c.sensor < sensors.size }
-    },
+    every condition in conditions { condition.suits(sensors) },
     every named in lets { named.condition < conditions.size },
     every rule in rules { rule.condition < conditions.size }
 

@@ -4,6 +4,7 @@ import ./program { Program, Wire }
 import ./reading { Threshold }
 import ./rulebook { Rulebook }
 import ./timer { Span }
+import ./range { Range }
 
 const helpers: Str = embed "station.c.txt"
 
@@ -60,7 +61,11 @@ fn heading(program: Program, book: Rulebook) -> List<Text> {
     "// Written by `tremor compile --c`. Memory: {listing.memory(program, declared_bytes(program))}.",
     "// Call tremor_start once, and then tremor_tick every {book.tick()}, even if no sensor answered.",
   ]
-  for at, sensor in book.sensors { lines.push("//   in[{at}] is {sensor}") }
+  for at, sensor in book.sensors {
+    range = if sensor.range is some(declared) { ", {declared.text()}" } else { "" }
+    lines.push("//   in[{at}] is {sensor.name}{range}")
+  }
+
   for at, rule in book.rules { lines.push("//   out[{at}] is {rule.name}") }
   lines
 }
@@ -129,7 +134,9 @@ fn statements(program: Program, at: Size) -> List<Text> {
   match program.steps[at] {
     :compare(c) => {
       holds = "in[{c.sensor}].level {c.relation.symbol} {literal(c.threshold)}"
-      ["{own} = if_present(in[{c.sensor}], {holds})"]
+      verdict = "if_present(in[{c.sensor}], {holds})"
+      range = c.range else return ["{own} = {verdict}"]
+      ["{own} = {is_in_range(c.sensor, range)}\n    ? {verdict} : TREMOR_UNKNOWN"]
     }
     :both(a, b) => ["{own} = v_and({read_wire(program, a)}, {read_wire(program, b)})"]
     :timer(a) => {
@@ -162,6 +169,11 @@ fn statements(program: Program, at: Size) -> List<Text> {
       "{own} = v_or({read_wire(program, anchor)}, v_and({read_wire(program, held)}, {own}))",
     ]
   }
+}
+
+// This is false for a NaN too.
+fn is_in_range(sensor: Size, range: Range) -> Text {
+  "in[{sensor}].level >= {literal(range.floor)} && in[{sensor}].level <= {literal(range.ceiling)}"
 }
 
 fn member(program: Program, at: Size) -> Text { "m->{step_name(program, at)}" }

@@ -48,6 +48,14 @@ test "the C tells a threshold from the levels on either side of it" (threshold: 
   expect_c_follows_monitor(machine_for(book), book, history)
 }
 
+test "a level just outside its range is missing, and one at either end isn't" {
+  var machine =
+    machine_for(parser.parse("tick 1s sensor x from -0.3 to 0.7 step 0.1 rule r = x < 1"))
+  end = each(-0.3, 0.7)
+  expect machine.tick([Input { present: true, level: end }]) == [:yes]
+  expect machine.tick([Input { present: true, level: F64.from_bits(end.bits() + 1) }]) == [:unknown]
+}
+
 // Its stores are called timer1, queue3 and counter5.
 fn book_with_windows(span: Span) -> Rulebook {
   parser.parse("""

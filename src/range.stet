@@ -1,0 +1,71 @@
+// What a sensor can read.
+import ./fraction { Fraction }
+import ./reading { Level, Threshold }
+
+// A level, as a number of steps from zero.
+pub type Steps = Int where -1_000_000_000_000_000 < it < 1_000_000_000_000_000
+
+pub type Range {
+  pub readonly step: Fraction,
+  pub readonly low: Steps,
+  pub readonly high: Steps,
+  // These are the same two ends, as floats.
+  pub readonly floor: Threshold,
+  pub readonly ceiling: Threshold,
+}
+  claim @step.numerator > 0 and @low < @high
+  claim fits_a_float(@low, @step) and fits_a_float(@high, @step)
+
+pub table BadRange | message: Str {
+  bad_step         | "a range's step has to be positive"
+  off_the_steps    | "both ends of a range have to be multiples of its step"
+  empty            | "a range's first end has to be below its second"
+  too_many_digits  | "this range is too large or too fine for a station to compute exactly"
+}
+
+pub fn Range.new(first: Fraction, second: Fraction, step: Fraction) -> Range {
+  claim never panics
+  claim if succeeds {
+    result.step == step
+      and is_multiple(first, result.low, step)
+      and is_multiple(second, result.high, step)
+  }
+
+  if step.numerator <= 0 { fail BadRange.bad_step }
+  (low, high) = (count_steps(first, step), count_steps(second, step))
+  if low >= high { fail BadRange.empty }
+  (floor, ceiling) = (level_at(2 * low, step), level_at(2 * high, step))
+  Range { step, low, high, floor: Threshold(floor), ceiling: Threshold(ceiling) }
+}
+
+pub spec fn is_multiple(number: Fraction, steps: Int, step: Fraction) -> Bool {
+  number.numerator * step.denominator == steps * step.numerator * number.denominator
+}
+
+fn count_steps(end: Fraction, step: Fraction) -> Steps {
+  require step.numerator > 0
+
+  dividend = i128(end.numerator) * step.denominator
+  divisor = i128(step.numerator) * end.denominator
+  if dividend % divisor != 0 { fail BadRange.off_the_steps }
+  steps = Steps.of(dividend / divisor) else fail BadRange.too_many_digits
+  if not fits_a_float(steps, step) { fail BadRange.too_many_digits }
+  steps
+}
+
+// Readings are floats, which tell apart all numbers of up to 15 digits and the halves between them.
+fn fits_a_float(steps: Steps, step: Fraction) -> Bool {
+  (i128(steps) * step.numerator).abs() < 1_000_000_000_000_000
+}
+
+// Both operands are exact, so this is the very float that the level's decimal text is read as.
+fn level_at(half_steps: Int, step: Fraction) -> Level {
+  F64(half_steps * step.numerator) / F64(2 * step.denominator)
+}
+
+pub fn Range.has(self, level: Level) -> Bool { @floor.level() <= level <= @ceiling.level() }
+
+pub fn Range.text(self) -> Text {
+  step = F64(@step.numerator) / F64(@step.denominator)
+  "from {@floor.level()} to {@ceiling.level()} step {step}"
+}
