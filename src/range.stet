@@ -1,6 +1,6 @@
-// What a sensor can read.
+// What a sensor can read, and the steps that measures round its readings to.
 import ./fraction { Fraction }
-import ./reading { Level, Threshold }
+import ./reading { Level, Threshold, is_missing }
 
 // A level, as a number of steps from zero.
 pub type Steps = Int where -1_000_000_000_000_000 < it < 1_000_000_000_000_000
@@ -64,6 +64,36 @@ fn level_at(half_steps: Int, step: Fraction) -> Level {
 }
 
 pub fn Range.has(self, level: Level) -> Bool { @floor.level() <= level <= @ceiling.level() }
+
+// Rounds a reading to the nearest step.
+pub fn Range.round(self, reading: Level?) -> Steps? {
+  claim never panics
+  claim terminates
+  claim (result is none) == is_missing(reading, self)
+  claim if result is some(steps) and reading is some(level) {
+    @low <= steps <= @high
+      and (steps == @low or @rounds_above(steps - 1, level))
+      and (steps == @high or not @rounds_above(steps, level))
+  }
+
+  level = try reading
+  if not @has(level) { return none }
+
+  // Float arithmetic only gives a guess, which may be one step out near a tie.
+  guess = level * F64(@step.denominator) / F64(@step.numerator)
+  var steps = guess.round().to_int_clamped(@low, @high)
+  while steps > @low and not @rounds_above(steps - 1, level) { steps -= 1 }
+  while steps < @high and @rounds_above(steps, level) { steps += 1 }
+  steps
+}
+
+// A tie goes away from zero.
+pub fn Range.rounds_above(self, steps: Int, level: Level) -> Bool {
+  require @low <= steps < @high
+
+  halfway = level_at(2 * steps + 1, @step)
+  if steps < 0 { level > halfway } else { level >= halfway }
+}
 
 pub fn Range.text(self) -> Text {
   step = F64(@step.numerator) / F64(@step.denominator)

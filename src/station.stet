@@ -1,10 +1,10 @@
 // Writes an update program as C for a station, whose whole memory is one struct.
 import ./listing { describe, step_name }
 import ./program { Program, Wire }
+import ./range { Range }
 import ./reading { Threshold }
 import ./rulebook { Rulebook }
 import ./timer { Span }
-import ./range { Range }
 
 const helpers: Str = embed "station.c.txt"
 
