@@ -1,0 +1,111 @@
+// Means and changes, and what they mean for a full history.
+//
+// A `past` has a sensor's rounded reading for each tick so far, and ends with the current tick.
+import ./range { Range, Steps }
+import ./reading { Level, Readings }
+import ./timer { Span }
+
+// A sensor that has a range.
+pub data Gauge { sensor: Size, range: Range }
+
+pub type Kind = mean | change
+
+// A measure is counted in steps. A mean is kept as its window's sum, so that it's a whole number.
+pub data Measure { kind: Kind, gauge: Gauge, span: Span }
+
+// What a measure could be, given the readings that are missing.
+pub data Bounds { least: Int, greatest: Int }
+
+// How far from zero any readings could take the measure.
+pub fn Measure.magnitude(self) -> i128 {
+  range = @gauge.range
+  match @kind {
+    :mean => i128(@span) * max(range.high, -range.low)
+    :change => range.high - range.low
+  }
+}
+
+// Its bounds when every reading is missing.
+pub fn Measure.widest(self) -> Bounds {
+  require @magnitude() <= Int.max_value()
+  claim @has_bounds(result, [])
+  claim never panics
+
+  (low, high) = (@gauge.range.low, @gauge.range.high)
+  match @kind {
+    :mean => Bounds { least: @span * low, greatest: @span * high }
+    :change => Bounds { least: low - high, greatest: high - low }
+  }
+}
+
+pub spec fn Measure.has_bounds(self, bounds: Bounds, past: [Steps?]) -> Bool {
+  bounds.least == @least(past) and bounds.greatest == @greatest(past)
+}
+
+pub spec fn Measure.least(self, past: [Steps?]) -> Int {
+  @supposing(past, @gauge.range.low, @gauge.range.high)
+}
+
+pub spec fn Measure.greatest(self, past: [Steps?]) -> Int {
+  @supposing(past, @gauge.range.high, @gauge.range.low)
+}
+
+// The measure, with a value for the missing readings that it adds, and another for one that it
+// subtracts.
+pub spec fn Measure.supposing(self, past: [Steps?], added: Int, subtracted: Int) -> Int {
+  match @kind {
+    :mean => window_sum(past, @span, added)
+    :change => steps_ago(past, 0, added) - steps_ago(past, @span, subtracted)
+  }
+}
+
+pub spec fn window_sum(past: [Steps?], span: Int, if_missing: Int) -> Int {
+  claim if past.size == 0 and span >= 0 { result == span * if_missing }
+
+  if span <= 0 { return 0 }
+  window_sum(past, span - 1, if_missing) + steps_ago(past, span - 1, if_missing)
+}
+
+pub spec fn steps_ago(past: [Steps?], age: Int, if_missing: Int) -> Int {
+  reading_ago(past, age) else if_missing
+}
+
+// The readings before the first tick are missing.
+pub spec fn reading_ago(past: [Steps?], age: Int) -> Steps? {
+  if 0 <= age < past.size { past[past.size - 1 - age] } else { none }
+}
+
+pub spec fn Gauge.past(self, history: [Readings]) -> [Steps?] {
+  claim result.size == history.size and is_within(result, @range)
+
+  if history.size == 0 { return [] }
+  @past(history[..history.size - 1]) + [@reading(history[history.size - 1])]
+}
+
+pub spec fn Gauge.reading(self, readings: [Level?]) -> Steps? {
+  if @sensor < readings.size { @range.round(readings[@sensor]) } else { none }
+}
+
+pub spec fn is_within(past: [Steps?], range: Range) -> Bool {
+  every reading in past {
+    if reading is some(steps) { range.low <= steps <= range.high }
+  }
+}
+
+// No history takes a measure past its magnitude, however long it is.
+pub proof fn is_bounded(measure: Measure, past: [Steps?]) {
+  require is_within(past, measure.gauge.range)
+  claim -measure.magnitude() <= measure.least(past) <= measure.greatest(past) <= measure.magnitude()
+
+  sum_is_bounded(past, measure.span, measure.gauge.range)
+}
+
+proof fn sum_is_bounded(past: [Steps?], span: Size, range: Range) {
+  require is_within(past, range)
+  claim span * range.low
+    <= window_sum(past, span, range.low)
+    <= window_sum(past, span, range.high)
+    <= span * range.high
+
+  if span > 0 { sum_is_bounded(past, span - 1, range) }
+}
