@@ -1,9 +1,11 @@
 // Means and changes, and what they mean for a full history.
 //
 // A `past` has a sensor's rounded reading for each tick so far, and ends with the current tick.
+import ./fraction { Fraction }
 import ./range { Range, Steps }
 import ./reading { Level, Readings }
 import ./timer { Span }
+import ./verdict { Verdict }
 
 // A sensor that has a range.
 pub data Gauge { sensor: Size, range: Range }
@@ -16,8 +18,25 @@ pub data Measure { kind: Kind, gauge: Gauge, span: Span }
 // What a measure could be, given the readings that are missing.
 pub data Bounds { least: Int, greatest: Int }
 
+pub fn Bounds.times(self, weight: Int) -> Bounds {
+  Bounds { least: @least * weight, greatest: @greatest * weight }
+}
+
+pub fn Bounds.exceeds(self, other: Bounds) -> Verdict {
+  if @least > other.greatest { :yes } else if @greatest > other.least { :unknown } else { :no }
+}
+
+pub fn Measure.step(self) -> Fraction { @gauge.range.step }
+
+// How many ticks it's averaged over.
+pub fn Measure.ticks(self) -> Span {
+  if @kind == :mean { @span } else { 1 }
+}
+
 // How far from zero any readings could take the measure.
 pub fn Measure.magnitude(self) -> i128 {
+  claim result > 0
+
   range = @gauge.range
   match @kind {
     :mean => i128(@span) * max(range.high, -range.low)
@@ -36,6 +55,10 @@ pub fn Measure.widest(self) -> Bounds {
     :mean => Bounds { least: @span * low, greatest: @span * high }
     :change => Bounds { least: low - high, greatest: high - low }
   }
+}
+
+pub spec fn Measure.is_current(self, bounds: Bounds, history: [Readings]) -> Bool {
+  @has_bounds(bounds, @gauge.past(history))
 }
 
 pub spec fn Measure.has_bounds(self, bounds: Bounds, past: [Steps?]) -> Bool {
