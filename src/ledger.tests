@@ -1,0 +1,25 @@
+import ./fraction { Fraction }
+import ./measure { Kind }
+import ./range { Range }
+
+type ShortSpan = Int where 1 <= it <= 12
+
+test "a ledger's bounds are those of its readings, with the range's ends for the missing ones" (
+  readings: List<i8?>,
+  kind: Kind,
+  span: ShortSpan,
+) {
+  range =
+    Range(Fraction { numerator: -128 }, Fraction { numerator: 127 }, Fraction { numerator: 1 })
+  gauge = Gauge { sensor: 0, range }
+  var ledger = Ledger(gauge), lows = List.filled(span + 1, -128), highs = List.filled(span + 1, 127)
+  for reading in readings {
+    ledger.record(if reading is some(steps) { Int(steps) } else { none })
+    lows.insert(0, reading else -128)
+    highs.insert(0, reading else 127)
+    expect ledger.bounds(Measure { kind, gauge, span }) == match kind {
+      :mean => Bounds { least: lows[..span].sum(), greatest: highs[..span].sum() }
+      :change => Bounds { least: lows[0] - highs[span], greatest: highs[0] - lows[span] }
+    }
+  }
+}
