@@ -6,8 +6,9 @@ import ./verdict { Verdict }
 pub data Fault { message: Text }
 pub data Input { present: Bool, level: F64 }
 
-// A struct, an array or a pointer is its path, such as `m.queue3`.
-type Value = integer(Int) | real(F64) | object(Text)
+// A struct, an array or a pointer is its path, such as `m.queue3`. Arithmetic is signed and has
+// 64 bits if either operand is `wide`, and otherwise it's unsigned and has 32.
+type Value = integer(Int) | wide(Int) | real(F64) | object(Text)
 type Slot { kind: Text, value: Value? = none }
 
 // Each array item has a slot of its own, such as `m.queue3[2]`, so none is next to another field.
@@ -56,6 +57,11 @@ pub fn Machine.set(edit self, field: Str, number: Int) {
   store(edit @memory, "m.{field}", :integer(number))
 }
 
+pub fn Machine.to_steps(edit self, level: F64, numerator: Int, denominator: Int) -> Int {
+  call(@source, edit @memory, "to_steps", [:real(level), :wide(numerator), :wide(denominator)])
+    .as_integer()
+}
+
 // The struct's size, if each field is aligned to its own width.
 pub fn Machine.struct_bytes(self) -> Int {
   var bytes = 0, widest = 1
@@ -71,9 +77,10 @@ pub fn Machine.struct_bytes(self) -> Int {
 fn bits_in(kind: Str) -> Int {
   match kind {
     "bool" => 1
-    "uint8_t" => 8
-    "uint16_t" | "unsigned" => 16  // C promises no more for an `unsigned`.
-    "uint32_t" => 32
+    "uint8_t" | "int8_t" => 8
+    "uint16_t" | "int16_t" | "unsigned" => 16  // C promises no more for an `unsigned`.
+    "uint32_t" | "int32_t" => 32
+    "uint64_t" | "int64_t" => 64
     else => fail Fault { message: "{kind} isn't an integer type" }
   }
 }
@@ -85,11 +92,16 @@ fn load(slots: Slots, path: Str) -> Value {
 
 fn store(edit slots: Slots, path: Str, value: Value) {
   edit slot = slots.get(path) else fail Fault { message: "there's no {path} to write" }
-  if value is :integer(number) and number >> bits_in(slot.kind) != 0 {
-    fail Fault { message: "{number} doesn't fit in {path}" }
-  }
-
   slot.value = value
+  if value is :integer(number) | :wide(number) {
+    if not fits(number, slot.kind) { fail Fault { message: "{number} doesn't fit in {path}" } }
+    slot.value = if slot.kind == "int64_t" { :wide(number) } else { :integer(number) }
+  }
+}
+
+fn fits(number: Int, kind: Str) -> Bool {
+  top = number >> (bits_in(kind) - 1)
+  top == 0 or top == if kind.starts_with("int") { -1 } else { 1 }
 }
 
 type Frame { source: read Source, locals: Slots }
@@ -135,7 +147,10 @@ fn Frame.execute(edit self, edit memory: Slots, statement: Statement) -> Value? 
     :repeat(first, condition, next, body) => {
       _ = @execute(edit memory, first)
       while @holds(edit memory, condition) {
-        if @execute(edit memory, body) is some(returned) { return returned }
+        for inner in body {
+          if @execute(edit memory, inner) is some(returned) { return returned }
+        }
+
         _ = @execute(edit memory, next)
       }
     }
@@ -158,7 +173,7 @@ fn Frame.path_of(self, edit memory: Slots, place: Expression) -> Text {
 
 fn Frame.evaluate(self, edit memory: Slots, expression: Expression) -> Value {
   match expression {
-    :integer(number) => unsigned(number)
+    :integer(number) => if number > largest_unsigned { :wide(number) } else { :integer(number) }
     :real(number) => :real(number)
     :name(name) => if @source.constants.find(name) is some(at) {
       :integer(at)
@@ -174,6 +189,12 @@ fn Frame.evaluate(self, edit memory: Slots, expression: Expression) -> Value {
       call(@source, edit memory, name, values)
     }
     :complement(inner) => :integer(largest_unsigned - @evaluate(edit memory, inner).as_integer())
+    :negative(inner) => match @evaluate(edit memory, inner) {
+      :wide(number) => :wide(-number)
+      :integer(number) if inner is :integer(_) => :integer(-number)
+      else => fail Fault { message: "only a constant or an int64_t can be negated" }
+    }
+    :bits(inner) => :wide(Int.wrap(@evaluate(edit memory, inner).as_real().bits()))
     :binary("&&", a, b) => truth(@holds(edit memory, a) and @holds(edit memory, b))
     :binary("||", a, b) => truth(@holds(edit memory, a) or @holds(edit memory, b))
     :binary(symbol, a, b) => {
@@ -193,18 +214,33 @@ fn Frame.holds(self, edit memory: Slots, condition: Expression) -> Bool {
 }
 
 fn apply(symbol: Str, left: Value, right: Value) -> Value {
+  if left is :real(_) or right is :real(_) {
+    if symbol == "-" { return :real(left.as_real() - right.as_real()) }
+    return compare(symbol, left.as_real(), right.as_real())
+      else fail Fault { message: "how {symbol} rounds depends on the compiler" }
+  }
+
+  (a, b) = (left.as_integer(), right.as_integer())
+  is_wide = left is :wide(_) or right is :wide(_)
+  if not is_wide { _ = unsigned(min(a, b)) }
+  if compare(symbol, a, b) is some(answer) { return answer }
+  number = calculate(symbol, a, b)
+  if is_wide { :wide(number) } else { unsigned(number) }
+}
+
+fn compare<T: Ordered + Equal>(symbol: Str, a: T, b: T) -> Value? {
   match symbol {
-    "==" => truth(left.as_real() == right.as_real())
-    "!=" => truth(left.as_real() != right.as_real())
-    "<" => truth(left.as_real() < right.as_real())
-    "<=" => truth(left.as_real() <= right.as_real())
-    ">" => truth(left.as_real() > right.as_real())
-    ">=" => truth(left.as_real() >= right.as_real())
-    "-" if left is :real(_) => :real(left.as_real() - right.as_real())
-    else => unsigned(calculate(symbol, left.as_integer(), right.as_integer()))
+    "==" => truth(a == b)
+    "!=" => truth(a != b)
+    "<" => truth(a < b)
+    "<=" => truth(a < b or a == b)
+    ">" => truth(a > b)
+    ">=" => truth(a > b or a == b)
+    else => none
   }
 }
 
+// This panics where an int64_t would overflow.
 fn calculate(symbol: Str, a: Int, b: Int) -> Int {
   match symbol {
     "+" => a + b
@@ -230,7 +266,7 @@ fn truth(holds: Bool) -> Value {
 }
 
 fn Value.as_integer(self) -> Int {
-  :integer(number) = self else fail Fault { message: "expected an integer" }
+  :integer(number) | :wide(number) = self else fail Fault { message: "expected an integer" }
   number
 }
 
@@ -256,8 +292,13 @@ test "each kind of fault is caught" {
     ("m->next = m->ring[1]", "m.ring[1] was never set"),
     ("m->next = 255; m->next += 1", "256 doesn't fit in m.next"),
     ("m->next = 0 - 1 + 1", "-1 would wrap"),
+    ("m->next = -1 < 1", "-1 would wrap"),
+    ("m->sum = -128; m->sum = 128", "128 doesn't fit in m.sum"),
+    ("m->sum = 127; m->sum = -129", "-129 doesn't fit in m.sum"),
+    ("int64_t a = 0; m->next = a - 1", "-1 doesn't fit in m.next"),
+    ("int64_t a = 65536 * 65536", "4294967296 would wrap"),
   )
-  text = "struct tremor_monitor \{ uint8_t ring[2]; uint8_t next; };"
+  text = "struct tremor_monitor \{ uint8_t ring[2]; uint8_t next; int8_t sum; };"
     + "void tremor_start(struct tremor_monitor *m) \{ {code}; }"
   expect fault_in(text) == message
 }

@@ -9,6 +9,8 @@ pub type Expression =
   | index(Expression, Expression)
   | call(Text, List<Expression>)
   | complement(Expression)
+  | negative(Expression)
+  | bits(Expression)  // A double's bits, as an int64_t.
   | binary(Text, Expression, Expression)
   | choice(Expression, Expression, Expression)
 
@@ -20,7 +22,7 @@ pub type Statement =
   | assign(Expression, Expression)
   | evaluate(Expression)
   | give(Expression)
-  | repeat(first: Statement, condition: Expression, next: Statement, body: Statement)
+  | repeat(first: Statement, condition: Expression, next: Statement, body: List<Statement>)
 
 pub data Function { kind: Text, parameters: List<Variable>, body: List<Statement> }
 
@@ -82,15 +84,17 @@ pub fn parse(text: Str) -> Source {
 
 fn function(edit input: scan.Scanner, kind: Str) -> Function {
   input.expect_token("(")
-  var parameters: List<Variable> = [variable(edit input)], body = List<Statement>()
+  var parameters: List<Variable> = [variable(edit input)]
   while input.eat_token(",") { parameters.push(variable(edit input)) }
   input.expect_token(") \{")
-  while not input.eat_token("}") {
-    body.push(statement(edit input))
-    input.expect_token(";")
-  }
+  Function { kind, parameters, body: block(edit input) }
+}
 
-  Function { kind, parameters, body }
+// Reads the rest of a block, after its opening brace.
+fn block(edit input: scan.Scanner) -> List<Statement> {
+  var body = List<Statement>()
+  while not input.eat_token("}") { body.push(statement(edit input)) }
+  body
 }
 
 fn variable(edit input: scan.Scanner) -> Variable {
@@ -105,17 +109,29 @@ fn variable(edit input: scan.Scanner) -> Variable {
 }
 
 fn statement(edit input: scan.Scanner) -> Statement {
-  if input.eat_keyword("return", word_chars) { return :give(expression(edit input)) }
   if input.eat_token("for (") {
     first = statement(edit input)
-    input.expect_token(";")
     condition = expression_before(edit input, ";")
-    next = statement(edit input)
+    next = clause(edit input)
     input.expect_token(")")
-    return :repeat(first, condition, next, statement(edit input))
+    body: List<Statement> = if input.eat_token("\{") {
+      block(edit input)
+    } else {
+      [statement(edit input)]
+    }
+
+    return :repeat(first, condition, next, body)
   }
 
-  if ["bool", "uint", "unsigned"].any(kind => input.rest.starts_with(kind)) {
+  plain = clause(edit input)
+  input.expect_token(";")
+  plain
+}
+
+// A statement without its semicolon.
+fn clause(edit input: scan.Scanner) -> Statement {
+  if input.eat_keyword("return", word_chars) { return :give(expression(edit input)) }
+  if ["bool", "int64_t", "uint", "unsigned"].any(kind => input.rest.starts_with(kind)) {
     declared = variable(edit input)
     input.expect_token("=")
     return :declare(declared, expression(edit input))
@@ -159,7 +175,8 @@ fn operation(edit input: scan.Scanner, loosest: Int) -> Expression {
 }
 
 fn operand(edit input: scan.Scanner) -> Expression {
-  _ = input.eat_token("(unsigned)")  // The machine has no negative integers for this to change.
+  _ = input.eat_token("(unsigned)")  // It's only used on a verdict, which it doesn't change.
+  if input.eat_token("-") { return :negative(operand(edit input)) }
   if input.eat_token("~") { return :complement(operand(edit input)) }
   var place = atom(edit input)
   loop {
@@ -175,8 +192,12 @@ fn operand(edit input: scan.Scanner) -> Expression {
 
 fn atom(edit input: scan.Scanner) -> Expression {
   if input.eat_token("(double)") { return exact_double(edit input) }
+  if input.eat_token(`(union { double level; int64_t bits; }){`) {
+    return :bits(expression_before(edit input, "}.bits"))
+  }
+
   if input.eat_token("(") { return expression_before(edit input, ")") }
-  if input.skip_to_token() is some('0'..='9' | '-') { return number(edit input) }
+  if input.skip_to_token() is some('0'..='9') { return number(edit input) }
   name: Text = input.eat_word(word_chars)
   if name.is_empty() { fail input.error("expected an expression") }
   if not input.eat("(") { return :name(name) }

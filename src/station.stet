@@ -7,6 +7,7 @@ import ./rulebook { Rulebook }
 import ./timer { Span }
 
 const helpers: Str = embed "station.c.txt"
+const measure_helpers: Str = embed "measures.c.txt"
 
 type Width = Int where 1 <= it <= 4
 

@@ -4,6 +4,7 @@ import ./model { random_sample }
 import ./monitor { Monitor }
 import ./parser
 import ./reading { Level, Readings }
+import ./rounding_cases { random_cases }
 
 fn bytes_for(condition: Str) -> Int {
   declared_bytes(compiler.compile(parser.parse("tick 1s sensor x rule r = {condition}")))
@@ -54,6 +55,16 @@ test "a level just outside its range is missing, and one at either end isn't" {
   end = each(-0.3, 0.7)
   expect machine.tick([Input { present: true, level: end }]) == [:yes]
   expect machine.tick([Input { present: true, level: F64.from_bits(end.bits() + 1) }]) == [:unknown]
+}
+
+test "the C rounds levels as their decimal text does, in ranges of any size" (seed: u32) {
+  book = parser.parse("tick 1s sensor x rule r = x < 1")
+  var machine = Machine(render(compiler.compile(book), book) + measure_helpers, 1)
+  (range, cases) = random_cases(seed)
+  for (level, expected) in cases {
+    steps = expected else continue
+    expect machine.to_steps(level, range.step.numerator, range.step.denominator) == steps
+  }
 }
 
 // Its stores are called timer1, queue3 and counter5.
