@@ -1,8 +1,10 @@
-// Lowers a rulebook to timers, queues, counters and latches, and shares the parts that repeat.
+// Lowers a rulebook to timers, queues, counters, latches and measures, and shares what repeats.
 part proofs/compiler, proofs/wiring
 
-import ./program { Program, Step, Wire }
-import ./reading { Comparison, Readings }
+import ./inequality { Inequality }
+import ./measure { Measure }
+import ./program { Program, Step, Wire, can_measure, is_measure }
+import ./reading { Comparison, Readings, Relation }
 import ./rulebook { Condition, Id, Rulebook }
 import ./timer { Span }
 import ./verdict { Verdict }
@@ -90,7 +92,7 @@ fn find_needed(book: Rulebook) -> List<Bool> {
 
     if not is_needed[id] { continue }
     match condition {
-      :compare(_) => {}
+      :compare(_) | :weigh(_) => {}
       :opposite(a) | :within(a, _) | :throughout(a, _) | :ago(a, _) | :at_least(a, _, _) =>
         is_needed[a] = true
       :both(a, b) | :either(a, b) | :ever_since(a, b) | :once_since(a, b) => {
@@ -114,6 +116,8 @@ fn find_reaches(steps: [Step]) -> List<Span> {
     if step is :within(store, span) | :ago(store, span) | :counter(store, span) {
       reaches[store] = max(reaches[store], span)
     }
+
+    if step is :measure(store, measure) { reaches[store] = max(reaches[store], measure.span) }
   }
 
   reaches
@@ -145,13 +149,14 @@ fn Builder.lower(edit self, condition: Condition, wires: [Wire?]) -> Wire {
   claim (old @steps).is_prefix_of(@steps) and has_shape(@steps, wires, condition, result)
   claim is_readable(@steps, result.step)
   claim every sensors: Size {
-    if is_wired(old @steps, sensors) and (if condition is :compare(c) { c.sensor < sensors }) {
+    if is_wired(old @steps, sensors) and has_sensors(condition, sensors) {
       is_wired(@steps, sensors)
     }
   }
 
   match condition {
     :compare(comparison) => @compare(comparison)
+    :weigh(inequality) => @weigh(inequality)
     :opposite(a) => wire_of(wires, a).opposite()
     :both(a, b) => @both(wire_of(wires, a), wire_of(wires, b))
     :either(a, b) => @both(wire_of(wires, a).opposite(), wire_of(wires, b).opposite()).opposite()
@@ -173,12 +178,30 @@ fn Builder.compare(edit self, comparison: Comparison) -> Wire {
   Wire { step: @share(:compare(strict)), is_negated: strict != comparison }
 }
 
-// Turns <= and >= into their opposites.
 fn strict_form(comparison: Comparison) -> Comparison {
-  match comparison.relation {
-    :above | :at_most => Comparison { ..comparison, relation: :above }
-    :below | :at_least => Comparison { ..comparison, relation: :below }
+  Comparison { ..comparison, relation: strict_relation(comparison.relation) }
+}
+
+// Turns <= and >= into their opposites.
+fn strict_relation(relation: Relation) -> Relation {
+  match relation {
+    :above | :at_most => :above
+    :below | :at_least => :below
   }
+}
+
+fn Builder.weigh(edit self, inequality: Inequality) -> Wire {
+  terms = inequality.terms
+  left = @measure(terms.left)
+  right: Size? = if terms.right is some(measure) { @measure(measure) } else { none }
+  strict = strict_relation(terms.relation)
+  step = @share(:weigh(left, right, inequality.with_relation(strict)))
+  Wire { step, is_negated: strict != terms.relation }
+}
+
+fn Builder.measure(edit self, measure: Measure) -> Size {
+  readings = @share(:readings(measure.gauge))
+  @share(:measure(readings, measure))
 }
 
 fn Builder.both(edit self, a: Wire, b: Wire) -> Wire {

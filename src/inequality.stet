@@ -1,12 +1,15 @@
 // Compares a measure with a number, or with a multiple of another measure, in whole numbers.
 import ./fraction { Fraction }
-import ./measure { Bounds, Measure, is_bounded }
+import ./measure { Bounds, Gauge, Measure, is_bounded }
 import ./reading { Readings, Relation }
 import ./verdict { Verdict }
 
 // As it's written: `left relation number * right`, or with no `right`, `left relation number`.
 pub data Terms { left: Measure, relation: Relation, number: Fraction, right: Measure? }
   where right is none or number.numerator > 0
+
+// The sensors that it reads, which may be the same one twice.
+pub fn Terms.gauges(self) -> (Gauge, Gauge) { (@left.gauge, (@right else @left).gauge) }
 
 // The terms, with a weight for each side that clears their steps, windows and decimal places.
 pub type Inequality {

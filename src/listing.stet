@@ -60,7 +60,26 @@ pub fn describe(program: Program, at: Size, sensors: [Sensor]) -> Text {
     :at_least(counter, needed, _) => "{name} = {step_name(program, counter)} >= {needed}"
     :latch(held, anchor) =>
       "{name} = {wire_name(program, anchor)} or ({wire_name(program, held)} and {name})"
+    :readings(gauge) =>
+      "{name}: push {sensor_name(sensors[gauge.sensor])} in steps, keep ages 0 to {reach}"
+    :measure(readings, measure) => {
+      queue_name = step_name(program, readings)
+      match measure.kind {
+        :mean => "{name}: add {queue_name}[0], drop {queue_name}[{measure.span}]"
+        :change => "{name} = {queue_name}[0] - {queue_name}[{measure.span}]"
+      }
+    }
+    :weigh(a, b, inequality) => {
+      left = weighted(inequality.left_weight, step_name(program, a))
+      weight = inequality.right_weight
+      right = if b is some(step) { weighted(weight, step_name(program, step)) } else { "{weight}" }
+      "{name} = {left} {inequality.terms.relation.symbol} {right}"
+    }
   }
+}
+
+fn weighted(weight: Int, name: Str) -> Text {
+  if weight == 1 { name } else { "{weight} * {name}" }
 }
 
 pub fn step_name(program: Program, at: Size) -> Text {
@@ -72,13 +91,17 @@ pub fn step_name(program: Program, at: Size) -> Text {
     :counter(_, _) => "counter{at}"
     :latch(_, _) => "latch{at}"
     :compare(_) | :both(_, _) | :within(_, _) | :ago(_, _) | :at_least(_, _, _) => "v{at}"
+    :readings(_) => "readings{at}"
+    :measure(_, measure) => if measure.kind == :mean { "sum{at}" } else { "change{at}" }
+    :weigh(_, _, _) => "v{at}"
   }
 }
 
 // A sensor or a rule that's named like a step is marked, or `timer1 < 5` could mean either.
 fn marked(kind: Str, name: Str) -> Text {
   stem = name.trim_chars(digits)
-  is_like_a_step = stem != name and stem is "v" | "timer" | "queue" | "counter" | "latch"
+  is_like_a_step = stem != name
+    and stem is "v" | "timer" | "queue" | "counter" | "latch" | "readings" | "sum" | "change"
   if is_like_a_step { "{kind} {name}" } else { name }
 }
 

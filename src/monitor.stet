@@ -1,13 +1,22 @@
 // Runs an update program. All of its memory is made at the start.
 import ./latch { Latch }
+import ./measure { Bounds }
 import ./program { Program, Step, Wire }
 import ./queue { Counter, Queue }
 import ./reading { Readings }
+import ./reading_queue { ReadingQueue }
 import ./timer { Span, Timer }
 import ./verdict { Verdict, both }
 
 // The memory of one step.
-type Cell = verdict(Verdict) | timer(Timer) | queue(Queue) | counter(Counter) | latch(Latch)
+type Cell =
+  | verdict(Verdict)
+  | timer(Timer)
+  | queue(Queue)
+  | counter(Counter)
+  | latch(Latch)
+  | readings(ReadingQueue)
+  | bounds(Bounds)
 
 pub type Monitor {
   pub readonly program: Program,
@@ -39,7 +48,7 @@ pub fn Monitor.tick(edit self, readings: Readings) {
     invariant every done in 0..at { @cells[done].is_current(@program, done, history) }
     invariant every left in at..@cells.size { @cells[left].is_current(@program, left, @history) }
 
-    update(edit @cells[at], step, @cells[..at], readings)
+    update(edit @cells[at], step, @cells[..at], readings, proof_only(history))
     prove @cells[at].is_current(@program, at, history) by { cases step }
   }
 
@@ -69,14 +78,18 @@ fn Cell.new(step: Step, reach: Span) -> Cell {
     :latch(_, _) => :latch(Latch())
     :compare(_) | :both(_, _) | :within(_, _) | :ago(_, _) | :at_least(_, _, _) =>
       :verdict(:unknown)
+    :readings(_) => :readings(ReadingQueue(reach))
+    :measure(_, measure) => :bounds(measure.widest())
+    :weigh(_, _, _) => :verdict(:unknown)
   }
 }
 
 fn Cell.values(self) -> Int {
   match self {
     :verdict(_) | :latch(_) => 1
-    :timer(_) | :counter(_) => 2
+    :timer(_) | :counter(_) | :bounds(_) => 2
     :queue(queue) => queue.slots.size + 1
+    :readings(queue) => queue.slots.size + 1
   }
 }
 
@@ -84,10 +97,13 @@ fn Cell.values(self) -> Int {
 spec fn Cell.suits(self, step: Step, reach: Int) -> Bool {
   match self {
     :verdict(_) => step is not :timer(_) | :queue(_) | :counter(_, _) | :latch(_, _)
+      and step is not :readings(_) | :measure(_, _)
     :timer(timer) => step is :timer(_) and timer.limit == reach
     :queue(queue) => step is :queue(_) and queue.slots.size == reach + 1
     :counter(counter) => step is :counter(_, span) and counter.span == span
     :latch(_) => step is :latch(_, _)
+    :readings(queue) => step is :readings(_) and queue.slots.size == reach + 1
+    :bounds(_) => step is :measure(_, _)
   }
 }
 
@@ -102,10 +118,20 @@ spec fn Cell.is_current(self, program: Program, at: Size, history: [Readings]) -
     :latch(latch) => program.steps.get(at) is some(:latch(held, anchor))
       and latch.past == program.past(held, history)
       and latch.anchors == program.past(anchor, history)
+    :readings(queue) =>
+      program.steps.get(at) is some(:readings(gauge)) and queue.past == gauge.past(history)
+    :bounds(bounds) =>
+      program.steps.get(at) is some(:measure(_, measure)) and measure.is_current(bounds, history)
   }
 }
 
-inline fn update(edit cell: Cell, step: Step, earlier: [Cell], readings: Readings) {
+inline fn update(
+  edit cell: Cell,
+  step: Step,
+  earlier: [Cell],
+  readings: Readings,
+  history: ProofOnly<List<Readings>>,
+) {
   match step {
     :compare(comparison) => cell.set(comparison.judge(readings[comparison.sensor]))
     :both(a, b) => cell.set(both(read_wire(earlier, a), read_wire(earlier, b)))
@@ -138,6 +164,19 @@ inline fn update(edit cell: Cell, step: Step, earlier: [Cell], readings: Reading
       :latch(latch) = edit cell else miswired()
       latch.record(read_wire(earlier, held), read_wire(earlier, anchor))
     }
+    :readings(gauge) => {
+      :readings(queue) = edit cell else miswired()
+      queue.record(gauge.range.round(readings[gauge.sensor]))
+    }
+    :measure(at, measure) => {
+      :readings(queue) = earlier[at] else miswired()
+      :bounds(bounds) = edit cell else miswired()
+      bounds = queue.advance(measure, bounds)
+    }
+    :weigh(a, b, inequality) => {
+      right: Bounds? = if b is some(at) { read_bounds(earlier[at]) } else { none }
+      cell.set(inequality.judge(read_bounds(earlier[a]), right, history))
+    }
   }
 }
 
@@ -150,10 +189,15 @@ inline fn read_wire(cells: [Cell], wire: Wire) -> Verdict {
   plain = match cells[wire.step] {
     :verdict(verdict) => verdict
     :latch(latch) => latch.verdict
-    :timer(_) | :queue(_) | :counter(_) => miswired()
+    :timer(_) | :queue(_) | :counter(_) | :readings(_) | :bounds(_) => miswired()
   }
 
   if wire.is_negated { plain.opposite() } else { plain }
+}
+
+inline fn read_bounds(cell: Cell) -> Bounds {
+  :bounds(bounds) = cell else miswired()
+  bounds
 }
 
 fn miswired() -> never { panic("each step of a Program fits the steps that it reads") }

@@ -8,11 +8,15 @@
 //   since       = term [("ever" | "once") "since" term]
 //   term        = "not" atom | atom window*
 //   window      = "for" duration ["of" duration] | "within" duration | duration "ago"
-//   atom        = sensor relation number | name | "(" condition ")"
+//   atom        = sensor relation number | inequality | name | "(" condition ")"
+//   inequality  = measure relation (number | [number "*"] measure)
+//   measure     = ("mean" | "change") "(" sensor "," duration ")"
 import decimal
 import scan
 import unicode
 import ./fraction { Fraction }
+import ./inequality { Inequality, Terms }
+import ./measure { Gauge, Kind, Measure }
 import ./range { BadRange, Range }
 import ./reading { Comparison, Level, Relation, Sensor, Threshold }
 import ./rulebook { Condition, Id, Named, Rulebook, TickMs }
@@ -24,6 +28,7 @@ const reserved: List<Text> = [
 ]
 
 const digits = ascii_set("0123456789")
+const beyond_a_station = "these numbers are too large or too fine for a station to compute exactly"
 
 table Unit | milliseconds: Int {
   ms       | 1
@@ -196,7 +201,7 @@ fn Parser.term(edit self) -> Id {
 
 fn Parser.window(edit self, operand: Id) -> Condition? {
   claim if succeeds and result is some(window) {
-    window.is_valid_at(operand + 1) and window is not :compare(_)
+    window.is_valid_at(operand + 1) and window is not :compare(_) | :weigh(_)
   }
 
   if @eat("within") { return :within(operand, @span()) }
@@ -227,6 +232,7 @@ fn Parser.atom(edit self) -> Id {
     return id
   }
 
+  if is_at_measure(@input) { return @inequality() }
   (start, name) = eat_token(edit @input, is_name_char)
   if name.is_empty() or name[0].is_digit() or reserved.has(name) {
     fail @input.error_at(start, "expected a condition")
@@ -242,15 +248,60 @@ fn Parser.atom(edit self) -> Id {
 fn Parser.comparison(edit self, sensor: Size) -> Id {
   proved require sensor < @sensors.size
 
-  for relation in Relation.all {
-    if not @input.eat_token(relation.symbol) { continue }
-    (start, token) = eat_token(edit @input, is_number_char)
-    level: Level = token.to_float() else fail @input.error_at(start, "expected a number")
-    range = @sensors[sensor].range
-    return @add(:compare(Comparison { sensor, range, relation, threshold: Threshold(level) }))
+  relation = read_relation(edit @input, "a sensor")
+  (start, token) = eat_token(edit @input, is_number_char)
+  level: Level = token.to_float() else fail @input.error_at(start, "expected a number")
+  range = @sensors[sensor].range
+  @add(:compare(Comparison { sensor, range, relation, threshold: Threshold(level) }))
+}
+
+fn Parser.inequality(edit self) -> Id {
+  claim if succeeds { result < @conditions.size }
+
+  before = @input
+  left = @measure()
+  relation = read_relation(edit @input, "a measure")
+  (number, right) = @right_side()
+  inequality = Inequality.of(Terms { left, relation, number, right })
+    else fail error_ahead(before, beyond_a_station)
+  @add(:weigh(inequality))
+}
+
+fn Parser.right_side(edit self) -> (Fraction, Measure?) {
+  if is_at_measure(@input) { return (Fraction { numerator: 1 }, @measure()) }
+  (start, token) = eat_token(edit @input, is_number_char)
+  if decimal.split(token) is none {
+    fail @input.error_at(start, "expected a number or a measure")
   }
 
-  fail error_ahead(@input, "expected <, <=, > or >= after a sensor")
+  number = Fraction.read(token) else fail @input.error_at(start, beyond_a_station)
+  if not @input.eat_token("*") { return (number, none) }
+  if number.numerator <= 0 {
+    fail @input.error_at(start, "a multiplier has to be positive")
+  }
+
+  (number, @measure())
+}
+
+fn Parser.measure(edit self) -> Measure {
+  claim @sensors == old @sensors
+  claim if succeeds {
+    result.gauge.sensor < @sensors.size
+      and @sensors[result.gauge.sensor].range == result.gauge.range
+  }
+
+  (kind_start, word) = eat_token(edit @input, is_name_char)
+  kind = Kind.from_name(word) else fail @input.error_at(kind_start, "expected `mean` or `change`")
+  @input.expect_token("(")
+  (start, name) = eat_token(edit @input, is_name_char)
+  some(:sensor(sensor)) =
+    @names.get(name) else fail @input.error_at(start, "expected a sensor with a range")
+  range = @sensors[sensor].range
+    else fail @input.error_at(start, "`{name}` has no range, which a measure needs")
+  @input.expect_token(",")
+  span = @span()
+  @input.expect_token(")")
+  Measure { kind, gauge: Gauge { sensor, range }, span }
 }
 
 fn Parser.span(edit self) -> Span {
@@ -273,6 +324,14 @@ fn Parser.add(edit self, condition: Condition) -> Id {
 }
 
 fn Parser.eat(edit self, keyword: Str) -> Bool { eat_keyword(edit @input, keyword) }
+
+fn read_relation(edit input: scan.Scanner, after: Str) -> Relation {
+  for relation in Relation.all {
+    if input.eat_token(relation.symbol) { return relation }
+  }
+
+  fail error_ahead(input, "expected <, <=, > or >= after {after}")
+}
 
 // Its words aren't reserved, since no name can follow a sensor's.
 fn read_range(edit input: scan.Scanner) -> Range? {
@@ -327,6 +386,11 @@ fn next_word(take input: scan.Scanner) -> Text { eat_token(edit input, is_name_c
 
 fn is_at_digit(take input: scan.Scanner) -> Bool {
   input.skip_to_token() is some(byte) and byte.is_digit()
+}
+
+// `mean` and `change` can be names too, since a parenthesis never follows a name.
+fn is_at_measure(take input: scan.Scanner) -> Bool {
+  Kind.from_name(eat_token(edit input, is_name_char).1) is not none and input.eat_token("(")
 }
 
 fn is_at_time_operator(input: scan.Scanner) -> Bool {

@@ -1,4 +1,6 @@
 // The update program that a station runs once for each tick, and the memory that it declares.
+import ./inequality { Inequality }
+import ./measure { Gauge, Measure }
 import ./reading { Comparison, Readings }
 import ./timer { Span }
 import ./verdict { Verdict, both }
@@ -10,7 +12,8 @@ pub data Wire { step: Size, is_negated: Bool = false }
 pub fn Wire.opposite(self) -> Wire { Wire { step: @step, is_negated: not @is_negated } }
 
 // A timer, a queue or a counter records a verdict and passes it on. Reading one is a separate
-// step, so that windows of different lengths can share it.
+// step, so that windows of different lengths can share it. A queue of readings and a measure hold
+// numbers, and have no verdict.
 pub type Step =
   | compare(Comparison)
   | both(Wire, Wire)
@@ -21,13 +24,18 @@ pub type Step =
   | counter(queue: Size, span: Span)
   | at_least(counter: Size, needed: Span, span: Span)
   | latch(held: Wire, anchor: Wire)
+  | readings(Gauge)
+  | measure(readings: Size, Measure)
+  | weigh(left: Size, right: Size?, Inequality)
 
 pub fn Step.reads_only_before(self, at: Int) -> Bool {
   match self {
-    :compare(_) => true
+    :compare(_) | :readings(_) => true
     :timer(a) => a.step < at
     :both(a, b) | :latch(a, b) => a.step < at and b.step < at
     :within(a, _) | :queue(a) | :ago(a, _) | :counter(a, _) | :at_least(a, _, _) => a < at
+    :measure(a, _) => a < at
+    :weigh(a, b, _) => a < at and (b else a) < at
   }
 }
 
@@ -43,11 +51,29 @@ pub fn Step.fits(self, steps: [Step], reaches: [Span], sensor_count: Size) -> Bo
     :ago(a, span) | :counter(a, span) =>
       steps.get(a) is some(:queue(_)) and reaches.get(a) is some(reach) and span <= reach
     :at_least(a, _, span) => steps.get(a) is some(:counter(_, counted)) and counted == span
+    :readings(gauge) => gauge.sensor < sensor_count
+    :measure(a, measure) =>
+      can_measure(steps, a, measure) and reaches.get(a) is some(reach) and measure.span <= reach
+    :weigh(a, b, inequality) =>
+      is_measure(steps, a, inequality.terms.left) and is_measure(steps, b, inequality.terms.right)
   }
 }
 
+pub fn can_measure(steps: [Step], readings: Size, measure: Measure) -> Bool {
+  steps.get(readings) is some(:readings(gauge))
+    and gauge == measure.gauge
+    and measure.magnitude() <= Int.max_value()
+}
+
+// The step at this position computes this measure, or else there's neither.
+pub fn is_measure(steps: [Step], position: Size?, measure: Measure?) -> Bool {
+  at = position else return measure is none
+  steps.get(at) is some(:measure(_, computed)) and measure == computed
+}
+
 fn gives_verdict(steps: [Step], at: Size) -> Bool {
-  steps.get(at) is some(step) and step is not :timer(_) | :queue(_) | :counter(_, _)
+  steps.get(at) is some(step)
+    and step is not :timer(_) | :queue(_) | :counter(_, _) | :readings(_) | :measure(_, _)
 }
 
 pub data Program {
@@ -76,9 +102,11 @@ pub fn Program.values_of(self, at: Size) -> Int {
   require at < @steps.size
 
   match @steps[at] {
-    :timer(_) | :counter(_, _) => 2
-    :queue(_) => @reaches[at] + 2  // It also has a slot for the current tick, and a cursor.
+    :timer(_) | :counter(_, _) | :measure(_, _) => 2
+    // A queue also has a slot for the current tick, and a cursor.
+    :queue(_) | :readings(_) => @reaches[at] + 2
     :compare(_) | :both(_, _) | :within(_, _) | :ago(_, _) | :at_least(_, _, _) | :latch(_, _) => 1
+    :weigh(_, _, _) => 1
   }
 }
 
@@ -97,6 +125,8 @@ pub spec fn Program.verdict(self, wire: Wire, history: [Readings]) -> Verdict {
     :ago(step, age) => windows.ago(@past(Wire { step }, history), age)
     :at_least(step, needed, span) => windows.at_least(@past(Wire { step }, history), needed, span)
     :latch(a, b) => windows.ever_since(@past(a, history), @past(b, history))
+    :readings(_) | :measure(_, _) => :unknown
+    :weigh(_, _, inequality) => inequality.terms.verdict(history)
   }
 
   if wire.is_negated { plain.opposite() } else { plain }

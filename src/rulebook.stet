@@ -1,4 +1,5 @@
 // The scientists' rules as they were written, and what they mean for a full history.
+import ./inequality { Inequality }
 import ./range { Range }
 import ./reading { Comparison, Readings, Sensor }
 import ./timer { Span }
@@ -10,6 +11,7 @@ pub type Id = Size
 
 pub type Condition =
   | compare(Comparison)
+  | weigh(Inequality)
   | opposite(Id)
   | both(Id, Id)
   | either(Id, Id)
@@ -23,7 +25,7 @@ pub type Condition =
 // A condition reads only earlier ones, and asks no more of a window than it holds.
 pub fn Condition.is_valid_at(self, id: Int) -> Bool {
   match self {
-    :compare(_) => true
+    :compare(_) | :weigh(_) => true
     :opposite(a) | :within(a, _) | :throughout(a, _) | :ago(a, _) => a < id
     :at_least(a, needed, span) => a < id and needed <= span
     :both(a, b) | :either(a, b) | :ever_since(a, b) | :once_since(a, b) => a < id and b < id
@@ -32,7 +34,14 @@ pub fn Condition.is_valid_at(self, id: Int) -> Bool {
 
 // The condition reads only these sensors, and has the ranges that they declare.
 pub fn Condition.suits(self, sensors: [Sensor]) -> Bool {
-  if self is :compare(c) { declares(sensors, c.sensor, c.range) } else { true }
+  match self {
+    :compare(c) => declares(sensors, c.sensor, c.range)
+    :weigh(inequality) => {
+      (left, right) = inequality.terms.gauges()
+      declares(sensors, left.sensor, left.range) and declares(sensors, right.sensor, right.range)
+    }
+    else => true
+  }
 }
 
 fn declares(sensors: [Sensor], sensor: Size, range: Range?) -> Bool {
@@ -70,6 +79,7 @@ pub spec fn Rulebook.verdict(self, id: Int, history: [Readings]) -> Verdict {
   if history.size == 0 or not 0 <= id < @conditions.size { return :unknown }
   match @conditions[id] {
     :compare(comparison) => comparison.verdict(history[history.size - 1])
+    :weigh(inequality) => inequality.terms.verdict(history)
     :opposite(a) => @verdict(a, history).opposite()
     :both(a, b) => both(@verdict(a, history), @verdict(b, history))
     :either(a, b) => either(@verdict(a, history), @verdict(b, history))

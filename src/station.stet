@@ -1,5 +1,6 @@
 // Writes an update program as C for a station, whose whole memory is one struct.
 import ./listing { describe, step_name }
+import ./measure { Measure }
 import ./program { Program, Wire }
 import ./range { Range }
 import ./reading { Threshold }
@@ -9,10 +10,15 @@ import ./timer { Span }
 const helpers: Str = embed "station.c.txt"
 const measure_helpers: Str = embed "measures.c.txt"
 
-type Width = Int where 1 <= it <= 4
+type Width = Int where 1 <= it <= 8
 
-// An unsigned number that's `width` bytes wide, or a ring of that many bytes.
-type Storage = number(width: Width, initial: Text) | ring(bytes: Int)
+// A width is in bytes.
+type Storage =
+  | number(width: Width, initial: Text)
+  | signed(width: Width, initial: Int)
+  | ring(bytes: Int)                 // of packed verdicts
+  | slots(width: Width, last: Span)  // of readings
+
 type Field { name: Text, storage: Storage }
 
 // The size of the struct, with any padding at its end.
@@ -34,7 +40,9 @@ pub fn render(program: Program, book: Rulebook) -> Text {
 
   fields = layout(program)
   var lines = heading(program, book)
-  lines += ["", helpers, "struct tremor_monitor \{"]
+  lines += ["", helpers]
+  if program.steps.any(step => step is :readings(_)) { lines.push(measure_helpers) }
+  lines.push("struct tremor_monitor \{")
   lines += fields.map(field => "  {field.declaration()}")
   lines += [
     "};\n",
@@ -92,38 +100,63 @@ fn fields_of(program: Program, at: Size) -> List<Field> {
     ]
     :counter(_, span) => [number("{name}_trues", span), number("{name}_falses", span)]
     :compare(_) | :both(_, _) | :within(_, _) | :ago(_, _) | :at_least(_, _, _) | :latch(_, _) => [
-      Field { name, storage: :number(1, "TREMOR_UNKNOWN") },
+      verdict(name),
     ]
+    :readings(gauge) => [
+      Field { name, storage: :slots(width_for(gauge.range.high - gauge.range.low + 1), reach) },
+      number("{name}_newest", reach),
+    ]
+    :measure(_, measure) => {
+      // One bit is the sign.
+      (width, initial) = (width_for(2 * measure.magnitude()), measure.widest())
+      [
+        Field { name: "{name}_least", storage: :signed(width, initial.least) },
+        Field { name: "{name}_greatest", storage: :signed(width, initial.greatest) },
+      ]
+    }
+    :weigh(_, _, _) => [verdict(name)]
   }
 }
 
 fn number(name: Str, largest: Span, initial: Int = 0) -> Field {
-  width = if largest <= 0xff { 1 } else if largest <= 0xffff { 2 } else { 4 }
-  Field { name, storage: :number(width, "{initial}") }
+  Field { name, storage: :number(width_for(largest), "{initial}") }
+}
+
+fn verdict(name: Str) -> Field { Field { name, storage: :number(1, "TREMOR_UNKNOWN") } }
+
+fn width_for(largest: i128) -> Width {
+  if largest <= 0xff { return 1 }
+  if largest <= 0xffff { return 2 }
+  if largest <= 0xffff_ffff { 4 } else { 8 }
 }
 
 fn Storage.bytes(self) -> Int {
   match self {
-    :number(width, _) => width
+    :number(width, _) | :signed(width, _) => width
     :ring(bytes) => bytes
+    :slots(width, last) => width * (last + 1)
   }
 }
 
 fn Storage.alignment(self) -> Int {
-  if self is :number(width, _) { width } else { 1 }
+  if self is :number(width, _) | :signed(width, _) | :slots(width, _) { width } else { 1 }
 }
 
 fn Field.declaration(self) -> Text {
   match @storage {
     :number(width, _) => "uint{8 * width}_t {@name};"
+    :signed(width, _) => "int{8 * width}_t {@name};"
     :ring(bytes) => "uint8_t {@name}[{bytes}];"
+    :slots(width, last) => "uint{8 * width}_t {@name}[{last + 1}];"
   }
 }
 
 fn Field.initialization(self) -> Text {
   match @storage {
     :number(_, initial) => "m->{@name} = {initial};"
+    :signed(_, initial) => "m->{@name} = {initial};"
     :ring(bytes) => "fill_unknown(m->{@name}, {bytes});"
+    :slots(_, last) => "for (int64_t at = 0; at <= {last}; at++) m->{@name}[at] = 0;"
   }
 }
 
@@ -135,9 +168,9 @@ fn statements(program: Program, at: Size) -> List<Text> {
   match program.steps[at] {
     :compare(c) => {
       holds = "in[{c.sensor}].level {c.relation.symbol} {literal(c.threshold)}"
-      verdict = "if_present(in[{c.sensor}], {holds})"
-      range = c.range else return ["{own} = {verdict}"]
-      ["{own} = {is_in_range(c.sensor, range)}\n    ? {verdict} : TREMOR_UNKNOWN"]
+      judged = "if_present(in[{c.sensor}], {holds})"
+      range = c.range else return ["{own} = {judged}"]
+      ["{own} = {is_in_range(c.sensor, range)}\n    ? {judged} : TREMOR_UNKNOWN"]
     }
     :both(a, b) => ["{own} = v_and({read_wire(program, a)}, {read_wire(program, b)})"]
     :timer(a) => {
@@ -169,7 +202,53 @@ fn statements(program: Program, at: Size) -> List<Text> {
     :latch(held, anchor) => [
       "{own} = v_or({read_wire(program, anchor)}, v_and({read_wire(program, held)}, {own}))",
     ]
+    :readings(gauge) => {
+      (sensor, range) = (gauge.sensor, gauge.range)
+      steps = "to_steps(in[{sensor}].level, {range.step.numerator}, {range.step.denominator})"
+      is_present = "in[{sensor}].present\n    && {is_in_range(sensor, range)}"
+      [
+        "{own}_newest = next_slot({program.reaches[at]}, {own}_newest)",
+        "{own}[{own}_newest] = {is_present}\n    ? {steps} + {1 - range.low} : 0",
+      ]
+    }
+    :measure(a, measure) => measure_statements(program, own, a, measure)
+    :weigh(a, b, inequality) => {
+      left = "{inequality.left_weight}, {bounds_arguments(program, a)}"
+      right = "{inequality.right_weight}, {bounds_arguments(program, b)}"
+      match inequality.terms.relation {
+        :above => ["{own} = exceeds({left}, {right})"]
+        :below => ["{own} = exceeds({right}, {left})"]
+        :at_most => ["{own} = v_not(exceeds({left}, {right}))"]
+        :at_least => ["{own} = v_not(exceeds({right}, {left}))"]
+      }
+    }
   }
+}
+
+fn measure_statements(program: Program, own: Str, readings: Size, measure: Measure) -> List<Text> {
+  (low, high) = (measure.gauge.range.low, measure.gauge.range.high)
+  (now, then) = (kept_reading(program, readings, 0), kept_reading(program, readings, measure.span))
+  match measure.kind {
+    :mean => [
+      "{own}_least += steps_or({now}, {low}, {low})\n    - steps_or({then}, {low}, {low})",
+      "{own}_greatest += steps_or({now}, {low}, {high})\n    - steps_or({then}, {low}, {high})",
+    ]
+    :change => [
+      "{own}_least = steps_or({now}, {low}, {low})\n    - steps_or({then}, {low}, {high})",
+      "{own}_greatest = steps_or({now}, {low}, {high})\n    - steps_or({then}, {low}, {low})",
+    ]
+  }
+}
+
+fn kept_reading(program: Program, readings: Size, age: Size) -> Text {
+  ring = member(program, readings)
+  "{ring}[slot_at({program.reaches[readings]}, {ring}_newest, {age})]"
+}
+
+// A side with no measure is its weight times 1.
+fn bounds_arguments(program: Program, measure: Size?) -> Text {
+  at = measure else return "1, 1"
+  "{member(program, at)}_least, {member(program, at)}_greatest"
 }
 
 // This is false for a NaN too.

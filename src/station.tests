@@ -58,8 +58,8 @@ test "a level just outside its range is missing, and one at either end isn't" {
 }
 
 test "the C rounds levels as their decimal text does, in ranges of any size" (seed: u32) {
-  book = parser.parse("tick 1s sensor x rule r = x < 1")
-  var machine = Machine(render(compiler.compile(book), book) + measure_helpers, 1)
+  var machine =
+    machine_for(parser.parse("tick 1s sensor x from 0 to 1 step 1 rule r = mean(x, 1s) < 1"))
   (range, cases) = random_cases(seed)
   for (level, expected) in cases {
     steps = expected else continue

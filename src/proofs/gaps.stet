@@ -36,7 +36,7 @@ proof fn past_is_refined(book: Rulebook, id: Int, history: [Readings], fuller: [
   if history.size == 0 { return }
   past_is_refined(book, id, history[..history.size - 1], fuller[..fuller.size - 1])
   match book.conditions[id] {
-    :compare(_) => {}
+    :compare(_) | :weigh(_) => {}
     :opposite(a) | :ago(a, _) => past_is_refined(book, a, history, fuller)
     :within(a, span) | :throughout(a, span) | :at_least(a, _, span) => {
       past_is_refined(book, a, history, fuller)

@@ -5,7 +5,7 @@ part of compiler
 
 spec fn has_operands(is_needed: [Bool], condition: Condition) -> Bool {
   match condition {
-    :compare(_) => true
+    :compare(_) | :weigh(_) => true
     :opposite(a) | :within(a, _) | :throughout(a, _) | :ago(a, _) | :at_least(a, _, _) =>
       is_needed.get(a) == true
     :both(a, b) | :either(a, b) | :ever_since(a, b) | :once_since(a, b) =>
@@ -15,11 +15,22 @@ spec fn has_operands(is_needed: [Bool], condition: Condition) -> Bool {
 
 spec fn can_lower(condition: Condition, wires: [Wire?]) -> Bool {
   match condition {
-    :compare(_) => true
+    :compare(_) | :weigh(_) => true
     :opposite(a) | :within(a, _) | :throughout(a, _) | :ago(a, _) => wire_at(wires, a) is not none
     :at_least(a, needed, span) => wire_at(wires, a) is not none and needed <= span
     :both(a, b) | :either(a, b) | :ever_since(a, b) | :once_since(a, b) =>
       wire_at(wires, a) is not none and wire_at(wires, b) is not none
+  }
+}
+
+spec fn has_sensors(condition: Condition, sensor_count: Int) -> Bool {
+  match condition {
+    :compare(comparison) => comparison.sensor < sensor_count
+    :weigh(inequality) => {
+      (left, right) = inequality.terms.gauges()
+      left.sensor < sensor_count and right.sensor < sensor_count
+    }
+    else => true
   }
 }
 
@@ -38,16 +49,23 @@ spec fn has_inputs(steps: [Step], step: Step, sensor_count: Int) -> Bool {
     :within(a, _) => steps.get(a) is some(:timer(_))
     :ago(a, _) | :counter(a, _) => steps.get(a) is some(:queue(_))
     :at_least(a, _, span) => steps.get(a) is some(:counter(_, counted)) and counted == span
+    :readings(gauge) => gauge.sensor < sensor_count
+    :measure(a, measure) => can_measure(steps, a, measure)
+    :weigh(a, b, inequality) =>
+      is_measure(steps, a, inequality.terms.left) and is_measure(steps, b, inequality.terms.right)
   }
 }
 
 spec fn is_readable(steps: [Step], at: Int) -> Bool {
-  steps.get(at) is some(step) and step is not :timer(_) | :queue(_) | :counter(_, _)
+  steps.get(at) is some(step)
+    and step is not :timer(_) | :queue(_) | :counter(_, _) | :readings(_) | :measure(_, _)
 }
 
 spec fn is_in_reach(step: Step, reaches: [Span]) -> Bool {
   if step is :within(store, span) | :ago(store, span) | :counter(store, span) {
     reaches.get(store) is some(reach) and span <= reach
+  } else if step is :measure(store, measure) {
+    reaches.get(store) is some(reach) and measure.span <= reach
   } else {
     true
   }
