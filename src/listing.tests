@@ -36,6 +36,37 @@ test "every kind of step" {
   expect render(compiler.compile(book), book, bytes: 15) == "{expected}\n"
 }
 
+test "ranges, and each step of a measure" {
+  book = parser.parse("""
+    tick 1m
+    sensor tremor from 0 to 50 step 0.01, wind, tilt from -5 to 5 step 0.1
+    rule surge = mean(tremor, 10m) > 2.5 * mean(tremor, 1h)
+    rule steady = change(tilt, 2m) >= -1
+    """)
+  expected = """
+    Update program, run once every 60s
+      values  step
+          62  readings0: push tremor in steps, keep ages 0 to 60
+           2  sum1: add readings0[0], drop readings0[10]
+           2  sum2: add readings0[0], drop readings0[60]
+           1  v3 = 12 * sum1 > 5 * sum2                      # surge
+           4  readings4: push tilt in steps, keep ages 0 to 2
+           2  change5 = readings4[0] - readings4[2]
+           1  v6 = change5 < -10                             # not steady
+
+    Ranges
+      tremor from 0 to 50 step 0.01
+      tilt from -5 to 5 step 0.1
+
+    Verdicts
+      surge = v3
+      steady = not v6
+
+    Memory: 74 values, which take 148 bytes on a station
+    """
+  expect render(compiler.compile(book), book, bytes: 148) == "{expected}\n"
+}
+
 fn expect_listing_follows_monitor(rules: Str, history: [Readings]) {
   book = parser.parse(rules)
   program = compiler.compile(book)
@@ -70,6 +101,14 @@ test "a sensor can't be mistaken for a step of the same name" {
   name = each("timer1", "v0", "queue3", "counter4", "latch6")
   expect_listing_follows_monitor(
     "tick 1m sensor {name} rule r = {name} < 5 within 5m for 1m of 2m ever since {name} < 5",
+    [[9.0], [0.0], [none], [9.0]],
+  )
+}
+
+test "a sensor can't be mistaken for a measure's step of the same name" {
+  name = each("readings0", "sum1", "change2")
+  expect_listing_follows_monitor(
+    "tick 1m sensor {name} from 0 to 9 step 1 rule r = mean({name}, 2m) > change({name}, 1m) rule q = {name} < 5",
     [[9.0], [0.0], [none], [9.0]],
   )
 }

@@ -7,12 +7,13 @@ import ./verdict { Verdict }
 const no = 0
 const unknown = 1
 const yes = 2
+const missing = Int.min_value()  // In a queue of readings.
 const verdict_of_rank: List<Verdict> = [:no, :unknown, :yes]
 
 // `words` are those after the name and its `=` or `:`.
 type Line { name: Text, words: List<Text> }
 
-type Limits { first: F64, second: F64 }
+type Limits { first: F64, second: F64, step: F64 }
 
 pub type ListingReader {
   steps: List<Line> = [],
@@ -33,16 +34,16 @@ pub fn ListingReader.new(listing: Str) -> ListingReader {
 
   var reader = ListingReader { printed_total: number(words_of(total)[1]) }
   for text in ranges.lines()[1..] {
-    [sensor, "from", first, "to", second, "step", _] =
+    [sensor, "from", first, "to", second, "step", step] =
       words_of(text.trim_prefix("  sensor ")) else panic("expected a range")
-    reader.ranges[sensor] = Limits { first: real(first), second: real(second) }
+    reader.ranges[sensor] = Limits { first: real(first), second: real(second), step: real(step) }
   }
 
   for text in steps.lines()[2..] {
     words = words_of(text)
     step = Line { name: words[1], words: words[2..] }
     reader.printed_counts.push(number(words[0]))
-    reader.memory[step.name] = first_values(step)
+    reader.memory[step.name] = reader.first_values(step)
     reader.steps.push(step)
   }
 
@@ -66,11 +67,15 @@ fn number(word: Str) -> Int { word.to_int() else panic("expected a whole number"
 
 fn real(word: Str) -> F64 { word.to_float() else panic("expected a number") }
 
-fn first_values(step: Line) -> List<Int> {
+fn ListingReader.first_values(self, step: Line) -> List<Int> {
   match step.words {
     ["ticks", "since", _, "up", "to", limit] => [number(limit), 0]
     ["push", _, "keep", "ages", "0", "to", age] => List.filled(number(age) + 1, unknown) + [0]
-    ["add", _, _, "drop", _, _] => [0, 0]
+    ["push", .., "in", "steps", "keep", "ages", "0", "to", age] =>
+      List.filled(number(age) + 1, missing) + [0]
+    ["add", queue, _, "drop", _, age] if queue.starts_with("readings") =>
+      @ends(queue).map(end => number(age) * end)
+    ["add", _, _, "drop", _, _] | [_, _, "-", _, _] => [0, 0]
     else => [unknown]
   }
 }
@@ -81,7 +86,23 @@ pub fn ListingReader.tick(edit self, levels: Map<Text, Level?>) {
 
 fn ListingReader.next_values(self, step: Line, levels: Map<Text, Level?>) -> List<Int> {
   own = @values(step.name)
+  if step.words.any(word => @is_measure(word)) and step.words[0] is not "sensor" | "push" {
+    return [@weighed(step.words)]
+  }
+
   match step.words {
+    ["push", .., sensor, "in", "steps", "keep", "ages", "0", "to", _] => pushed(
+      own,
+      @reading(sensor, levels).map(level => @ranges[sensor].in_steps(level)) else missing,
+    )
+    ["add", queue, age, "drop", same_queue, last_age] if queue.starts_with("readings") => {
+      (added, dropped) = (@could_be(queue, age), @could_be(same_queue, last_age))
+      [own[0] + added[0] - dropped[0], own[1] + added[1] - dropped[1]]
+    }
+    [queue, age, "-", same_queue, last_age] => {
+      (now, then) = (@could_be(queue, age), @could_be(same_queue, last_age))
+      [now[0] - then[1], now[1] - then[0]]
+    }
     [a, "and", b] => [min(@rank(a), @rank(b))]
     [a, "or", b, "and", c] => [max(@rank(a), min(@rank(b), @rank(c)))]
     ["ticks", "since", input, "up", "to", limit] => [
@@ -113,6 +134,44 @@ fn ListingReader.reading(self, sensor: Str, levels: Map<Text, Level?>) -> Level?
   level = try (levels.get(sensor) else panic("there's no such sensor"))
   limits = @ranges.get(sensor) else return level
   if level < limits.first or level > limits.second { none } else { level }
+}
+
+// The tests' levels are short decimals, so one that's this near to a tie is one.
+fn Limits.in_steps(self, level: F64) -> Int {
+  (level / @step * 1.000000001).round().to_int() else panic("levels are small")
+}
+
+// The ends of the range that a queue's readings have, in steps.
+fn ListingReader.ends(self, queue: Str) -> List<Int> {
+  step = @steps.first_where(line => line.name == queue) else panic("there's no such queue")
+  [.., sensor, "in", "steps", "keep", "ages", "0", "to", _] =
+    step.words else panic("expected readings")
+  limits = @ranges[sensor]
+  [limits.in_steps(limits.first), limits.in_steps(limits.second)]
+}
+
+fn ListingReader.could_be(self, queue: Str, age: Str) -> List<Int> {
+  kept = @queued(queue, age)
+  if kept == missing { @ends(queue) } else { [kept, kept] }
+}
+
+fn ListingReader.is_measure(self, word: Str) -> Bool {
+  @memory.has(word) and (word.starts_with("sum") or word.starts_with("change"))
+}
+
+fn ListingReader.weighed(self, words: [Text]) -> Int {
+  at = words.find_where(word => word is "<" | ">") else panic("expected < or >")
+  (left, right) = (@side(words[..at]), @side(words[at + 1..]))
+  answers = left.flat_map(a => right.map(b => if words[at] == "<" { a < b } else { a > b }))
+  if not answers.has(false) { yes } else if answers.has(true) { unknown } else { no }
+}
+
+fn ListingReader.side(self, words: [Text]) -> List<Int> {
+  match words {
+    [weight, "*", name] => @values(name).map(value => number(weight) * value)
+    [word] => if @is_measure(word) { @values(word) } else { [number(word)] }
+    else => panic("README.md doesn't explain this side")
+  }
 }
 
 fn compared(reading: Level?, relation: Str, threshold: Str) -> Int {

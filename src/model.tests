@@ -14,13 +14,13 @@ pub const declarations =
   "tick 1m sensor s0, s1, s2 from -0.5 to 2 step 0.25, s3 from 0.3 to 1.5 step 0.1"
 
 // The ranges of s2 and s3, in thousandths.
-type Scale { low: Int, high: Int }
+type Scale { low: Int, high: Int, step: Int }
 
 const scales: List<Scale?> = [
   none,
   none,
-  Scale { low: -500, high: 2000 },
-  Scale { low: 300, high: 1500 },
+  Scale { low: -500, high: 2000, step: 250 },
+  Scale { low: 300, high: 1500, step: 100 },
 ]
 
 pub fn random_sample(seed: u32) -> Sample {
@@ -93,11 +93,65 @@ fn random_comparison(edit rng: random.Rng, history: [Readings]) -> Model {
   }
 }
 
-pub fn random_model(edit rng: random.Rng, history: [Readings], depth: Int) -> Model {
+// One side of an inequality, with its least and greatest value at each tick, in 420,000ths.
+type Side { text: Text, limits: List<(Int, Int)> }
+
+// Each window's length divides this, so that a mean is a whole number of its parts.
+const parts = 420
+
+fn random_measure(edit rng: random.Rng, history: [Readings]) -> Side {
+  (sensor, span, is_mean) = (2 + rng.below(2), 1 + rng.below(7), rng.below(3) > 0)
+  limits = List.filled_by(history.size, tick => {
+    window = List.filled_by(span + 1, age => could_be(history, sensor, tick - age))
+    (now, then, averaged) = (window[0], window[span], window[..span])
+    if not is_mean { return (parts * (now.0 - then.1), parts * (now.1 - then.0)) }
+    (parts * averaged.sum(level => level.0) / span, parts * averaged.sum(level => level.1) / span)
+  })
+
+  Side { text: "{if is_mean { "mean" } else { "change" }}(s{sensor}, {span}m)", limits }
+}
+
+// The least and the greatest that a reading counts as, in thousandths.
+fn could_be(history: [Readings], sensor: Int, tick: Int) -> (Int, Int) {
+  scale = scales[sensor] else panic("a measured sensor has a range")
+  reading: F64? = if tick < 0 { none } else { history[tick][sensor] }
+  level = thousandths(reading else return (scale.low, scale.high))
+  if not scale.low <= level <= scale.high { return (scale.low, scale.high) }
+  multiples = List.filled_by(41, count => (count - 20) * scale.step)
+  nearest = multiples.sorted_by(multiple => ((multiple - level).abs(), -multiple.abs()))[0]
+  (nearest, nearest)
+}
+
+fn random_inequality(edit rng: random.Rng, history: [Readings]) -> Model {
+  (relation, form) = (rng.below(4), rng.below(3))
+  hundredths = [25 * (rng.below(12) - 3), 100, 10 * (1 + rng.below(30))][form]
+  left = random_measure(edit rng, history)
+  right = random_measure(edit rng, history)
+  number = "{F64(hundredths) / 100.0}"
+  right_text = [number, right.text, "{number} * {right.text}"][form]
+  Model("{left.text} {["<", "<=", ">", ">="][relation]} {right_text}", history.size, tick => {
+    (a, b) = left.limits[tick]
+    (c, d) = if form == 0 { (1000 * parts, 1000 * parts) } else { right.limits[tick] }
+    gaps = [(a, c), (a, d), (b, c), (b, d)].map(((x, y)) => 100 * x - hundredths * y)
+    trues = gaps.count(gap => [gap < 0, gap <= 0, gap > 0, gap >= 0][relation])
+    if trues == gaps.size { 2 } else { min(trues, 1) }
+  })
+}
+
+pub fn random_model(
+  edit rng: random.Rng,
+  history: [Readings],
+  depth: Int,
+  has_measures: Bool = true,
+) -> Model {
+  if depth == 0 and has_measures and rng.below(3) == 0 {
+    return random_inequality(edit rng, history)
+  }
+
   if depth == 0 { return random_comparison(edit rng, history) }
   other_depth = rng.below(depth)
-  a = random_model(edit rng, history, depth - 1)
-  b = random_model(edit rng, history, other_depth)
+  a = random_model(edit rng, history, depth - 1, has_measures)
+  b = random_model(edit rng, history, other_depth, has_measures)
   span = 1 + rng.below(7)
   needed = 1 + rng.below(span)
   (p, q, size) = ("({a.text})", "({b.text})", history.size)

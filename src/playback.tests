@@ -23,10 +23,12 @@ test "nested rules that share parts agree with the model at every tick" (seed: u
   expect not playback.advance()
 }
 
-test "a station that has heard nothing says unknown to every rule" (seed: u32) {
+// A measure may be decided by its range alone.
+test "a station that has heard nothing says unknown to every rule with no measure" (seed: u32) {
   var rng = random.new(seed)
   silence: List<Readings> = List.filled(30, [none, none, none, none])
-  book = parser.parse("{declarations} rule r = {random_model(edit rng, [], 3).text}")
+  rule = random_model(edit rng, [], 3, has_measures: false)
+  book = parser.parse("{declarations} rule r = {rule.text}")
   series = recorded(silence, book)
   var playback = Playback(compiler.compile(book), series)
   while playback.advance() { expect playback.verdict(0) == :unknown }
