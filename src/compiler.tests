@@ -2,7 +2,8 @@ import ./model { random_sample }
 import ./parser
 
 fn compiled(conditions: [Str]) -> Program {
-  var text = "tick 1m sensor x, y let a = x > 1 let b = y > 2 let unused = x < 0 1d ago"
+  var text = "tick 1m sensor x, y, z from 0 to 9 step 0.5"
+  text += " let a = x > 1 let b = y > 2 let unused = x < 0 1d ago or mean(z, 1d) > 1"
   for at, condition in conditions { text += " rule r{at} = {condition}" }
   compile(parser.parse(text))
 }
@@ -18,6 +19,8 @@ test "two ways to write one thing get one wire" {
     ("(not a) for 5m", "not (a within 5m)"),
     ("(not a) 5m ago", "not (a 5m ago)"),
     ("(not a) for 3m of 10m", "not (a for 8m of 10m)"),
+    ("mean(z, 1h) > 1.5", "mean(z, 60m) > 1.50"),
+    ("change(z, 5m) <= mean(z, 2m)", "not (change(z, 5m) > 1 * mean(z, 2m))"),
   )
   program = compiled([first, second])
   expect program.outputs[0] == program.outputs[1] and program.steps == compiled([first]).steps
@@ -54,3 +57,12 @@ test "only a queue's memory depends on the length of its window" {
   expect compiled(["a ever since b"]).declared_values() == 3
   expect compiled(["a 1h ago"]).declared_values() == 64
 }
+
+test "a sensor's measures share one queue, sized for the longest, and each is computed once" {
+  program = compiled(["mean(z, 5m) > 1", "change(z, 9m) < 2 * mean(z, 5m)", "mean(z, 7m) > 1"])
+  expect program.steps.count(step => step is :readings(_)) == 1 and program.reaches[0] == 9
+  expect program.steps.count(step => step is :measure(_, _)) == 3
+  expect program.declared_values() == 11 + 3 * 2 + 3
+}
+
+test "a range alone keeps no readings" { expect compiled(["z > 1"]).declared_values() == 1 }

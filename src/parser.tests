@@ -118,6 +118,37 @@ test "a mistake in a range is reported on its line, with that word" {
   expect expected.contains("range")
 }
 
+const ranged_preamble = "tick 1s sensor x from 0 to 10000 step 0.001, y let a = y > 1 rule r =\n"
+
+test "a comparison of measures goes wherever a plain one can" {
+  (bare, grouped) = each(
+    ("mean(x,1h)>2.5*mean(x,1d) for 2s", "(mean (x, 1h) > 2.5 * mean (x, 1d)) for 2s"),
+    ("change(x, 1s) > 3 5m ago", "(change(x, 1s) > 3) 5m ago"),
+    ("not mean(x, 2s) < change(x, 2s) and a", "(not (mean(x, 2s) < 1 * change(x, 2s))) and a"),
+  )
+  expect parse("{ranged_preamble}{bare}") == parse("{ranged_preamble}{grouped}")
+}
+
+test "a mistake in a measure is reported where it is" {
+  (condition, expected) = each(
+    ("mean(y, 1s) > 1", "6: `y` has no range, which a measure needs"),
+    ("mean(x, 1s) > 2 * change(y, 1s)", "26: `y` has no range, which a measure needs"),
+    ("mean(a, 1s) > 1", "6: expected a sensor with a range"),
+    ("mean(x, 1500ms) > 1", "9: this isn't a whole number of ticks"),
+    ("mean(x, 1s) for 2s", "13: expected <, <=, > or >= after a measure"),
+    ("mean(x, 1s) > x", "15: expected a number or a measure"),
+    ("mean(x, 1s) > 2 * 3", "19: expected `mean` or `change`"),
+    ("x > mean(x, 1s)", "5: expected a number"),
+    ("mean(x, 1s) > 0.0 * mean(x, 2s)", "15: a multiplier has to be positive"),
+    ("mean(x, 1s) > -2 * mean(x, 2s)", "15: a multiplier has to be positive"),
+    ("mean(x, 1s) > 1e-19", "15: {beyond_a_station}"),
+    ("mean(x, 1s) > 1e300", "15: {beyond_a_station}"),
+    ("mean(x, 1d) > 1e12", "1: {beyond_a_station}"),
+    ("mean(x, 1h) > 1.000000000001 * mean(x, 1d)", "1: {beyond_a_station}"),
+  )
+  expect complaint("{ranged_preamble}{condition}") == "2:{expected}"
+}
+
 test "the words of ranges and measures can be names" {
   name = each("from", "to", "step", "mean", "change")
   statements = each(

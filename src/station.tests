@@ -67,6 +67,32 @@ test "the C rounds levels as their decimal text does, in ranges of any size" (se
   }
 }
 
+test "measures reach their extremes, on both sides of each change in a number's width" {
+  high = (1 << each(6, 7, 8, 14, 15, 16, 30, 31, 32)) - each(0, 1, 2)
+  book = parser.parse("""
+    tick 1s sensor x from 0 to {high} step 1
+    rule full = mean(x, 2s) >= {high}
+    rule fell = change(x, 2s) <= -{high}
+    """)
+  history = run_of(2, 0.0) + run_of(2, F64(high)) + run_of(2, 0.0) + run_of(3, none)
+  expect_c_follows_monitor(machine_for(book), book, history)
+}
+
+test "a measure takes a level that's out of range, not finite or not present as missing" {
+  var machine =
+    machine_for(parser.parse("tick 1s sensor x from 0 to 9 step 1 rule quiet = mean(x, 1s) < 1"))
+  (present, level) = each(
+    (true, -999.0),
+    (true, -0.1),
+    (true, 9.1),
+    (true, F64.nan()),
+    (true, -F64.infinity()),
+    (false, 0.0),
+  )
+  expect machine.tick([Input { present, level }]) == [:unknown]
+  expect machine.tick([Input { present: true, level: -0.0 }]) == [:yes]
+}
+
 // Its stores are called timer1, queue3 and counter5.
 fn book_with_windows(span: Span) -> Rulebook {
   parser.parse("""
