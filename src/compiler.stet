@@ -195,7 +195,7 @@ fn Builder.weigh(edit self, inequality: Inequality) -> Wire {
   left = @measure(terms.left)
   right: Size? = if terms.right is some(measure) { @measure(measure) } else { none }
   strict = strict_relation(terms.relation)
-  step = @share(:weigh(left, right, inequality.with_relation(strict)))
+  step = @share(:weigh(left, right, Frozen.of(inequality.with_relation(strict))))
   Wire { step, is_negated: strict != terms.relation }
 }
 

@@ -7,7 +7,7 @@ fn exact(text: Str) -> Fraction { Fraction.read(text) else panic("expected a num
 fn measure_of(kind: Kind, span: Span, high: Str, step: Str) -> Measure {
   Measure {
     kind,
-    gauge: Gauge { sensor: 0, range: Range(exact("0"), exact(high), exact(step)) },
+    gauge: Gauge { sensor: 0, range: Frozen.of(Range(exact("0"), exact(high), exact(step))) },
     span,
   }
 }

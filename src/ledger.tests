@@ -11,7 +11,7 @@ test "a ledger's bounds are those of its readings, with the range's ends for the
 ) {
   range =
     Range(Fraction { numerator: -128 }, Fraction { numerator: 127 }, Fraction { numerator: 1 })
-  gauge = Gauge { sensor: 0, range }
+  gauge = Gauge { sensor: 0, range: Frozen.of(range) }
   var ledger = Ledger(gauge), lows = List.filled(span + 1, -128), highs = List.filled(span + 1, 127)
   for reading in readings {
     ledger.record(if reading is some(steps) { Int(steps) } else { none })

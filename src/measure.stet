@@ -8,7 +8,7 @@ import ./timer { Span }
 import ./verdict { Verdict }
 
 // A sensor that has a range.
-pub data Gauge { sensor: Size, range: Range }
+pub data Gauge { sensor: Size, range: Frozen<Range> }
 
 pub type Kind = mean | change
 

@@ -264,7 +264,7 @@ fn Parser.inequality(edit self) -> Id {
   (number, right) = @right_side()
   inequality = Inequality.of(Terms { left, relation, number, right })
     else fail error_ahead(before, beyond_a_station)
-  @add(:weigh(inequality))
+  @add(:weigh(Frozen.of(inequality)))
 }
 
 fn Parser.right_side(edit self) -> (Fraction, Measure?) {
@@ -334,13 +334,14 @@ fn read_relation(edit input: scan.Scanner, after: Str) -> Relation {
 }
 
 // Its words aren't reserved, since no name can follow a sensor's.
-fn read_range(edit input: scan.Scanner) -> Range? {
+fn read_range(edit input: scan.Scanner) -> Frozen<Range>? {
   if next_word(input) is not "from" | "to" | "step" { return none }
   before = input
   first = range_number(edit input, "from")
   second = range_number(edit input, "to")
   step = range_number(edit input, "step")
-  Range(first, second, step) catch problem { fail error_ahead(before, problem.message) }
+  range = Range(first, second, step) catch problem { fail error_ahead(before, problem.message) }
+  Frozen.of(range)
 }
 
 fn range_number(edit input: scan.Scanner, keyword: Str) -> Fraction {

@@ -26,7 +26,7 @@ pub type Step =
   | latch(held: Wire, anchor: Wire)
   | readings(Gauge)
   | measure(readings: Size, Measure)
-  | weigh(left: Size, right: Size?, Inequality)
+  | weigh(left: Size, right: Size?, Frozen<Inequality>)  // Inline, it would make every step large.
 
 pub fn Step.reads_only_before(self, at: Int) -> Bool {
   match self {

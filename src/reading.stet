@@ -7,7 +7,7 @@ pub type Level = F64 where it.is_finite()
 // One tick's level from each sensor, or none where the reading was missed.
 pub type Readings = List<Level?>
 
-pub data Sensor { name: Text, range: Range? = none }
+pub data Sensor { name: Text, range: Frozen<Range>? = none }
 
 // A level that's held as bits, so that it can be part of a Map's key.
 pub type Threshold { bits: u64 } where F64.from_bits(bits).is_finite()
@@ -35,7 +35,12 @@ pub table Relation | symbol: Str {
 }
 
 // `range` is the sensor's.
-pub data Comparison { sensor: Size, range: Range? = none, relation: Relation, threshold: Threshold }
+pub data Comparison {
+  sensor: Size,
+  range: Frozen<Range>? = none,
+  relation: Relation,
+  threshold: Threshold,
+}
 
 // The comparison's verdict on one tick's readings.
 pub spec fn Comparison.verdict(self, readings: [Level?]) -> Verdict {
@@ -44,7 +49,7 @@ pub spec fn Comparison.verdict(self, readings: [Level?]) -> Verdict {
 
 pub fn Comparison.judge(self, reading: Level?) -> Verdict {
   // A comparison is unknown just when its reading is missing or out of range.
-  claim (result == :unknown) == is_missing(reading, @range)
+  claim (result == :unknown) == is_missing(reading, @range?.value)
 
   level = reading else return :unknown
   if @range is some(range) and not range.has(level) { return :unknown }

@@ -11,7 +11,7 @@ pub type Id = Size
 
 pub type Condition =
   | compare(Comparison)
-  | weigh(Inequality)
+  | weigh(Frozen<Inequality>)
   | opposite(Id)
   | both(Id, Id)
   | either(Id, Id)
@@ -44,7 +44,7 @@ pub fn Condition.suits(self, sensors: [Sensor]) -> Bool {
   }
 }
 
-fn declares(sensors: [Sensor], sensor: Size, range: Range?) -> Bool {
+fn declares(sensors: [Sensor], sensor: Size, range: Frozen<Range>?) -> Bool {
   sensor < sensors.size and sensors[sensor].range == range
 }
 

@@ -20,7 +20,7 @@ spec fn has_shape(steps: [Step], wires: [Wire?], condition: Condition, wire: Wir
     :weigh(inequality) => {
       strict = strict_relation(inequality.terms.relation)
       step is :weigh(_, _, weighed)
-        and weighed == inequality.with_relation(strict)
+        and weighed.value == inequality.with_relation(strict)
         and wire.is_negated == (strict != inequality.terms.relation)
     }
     :opposite(a) => wire_at(wires, a) == wire.opposite()
