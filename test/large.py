@@ -30,6 +30,19 @@ report = tremor("check", "rules", "series")
 assert "of 525,600 ticks" in report and report.endswith("Passed.\n"), report
 assert tremor("run", "rules", "series").count("\n") == 1 + 525_600
 
+# Adding up these windows at each tick would take hours too. The levels repeat every three minutes,
+# so the two means are equal wherever both are known, unless one of them drifts.
+write_series(range(525_600), lambda m: ["0.1", "0.2", "9999.9"][m % 3])
+Path("rules").write_text("""tick 1m sensor x from 0 to 10000 step 0.001
+rule equal = mean(x, 1h) >= mean(x, 180d) and mean(x, 1h) <= mean(x, 180d)
+rule exact = mean(x, 180d) >= 3333.4 and mean(x, 180d) <= 3333.4
+rule moved = change(x, 180d) > 0 or change(x, 180d) < 0
+""")
+report = tremor("check", "rules", "series")
+assert report.endswith("Passed.\n"), report
+assert "266,401 0 259,199 exact 0 266,400 259,200 moved" in " ".join(report.split()), report
+assert tremor("run", "rules", "series").count(",true,true,false\n") == 266_400
+
 # Each name is used twice, so written out as a tree this would have 2^50,000 leaves.
 write_series(range(20), lambda m: m)
 Path("rules").write_text("tick 1m sensor x let c0 = x > 4\n" + "".join(
@@ -39,3 +52,6 @@ assert "<= 200001," in tremor("compile", "--c", "rules")
 
 Path("rules").write_text("tick 1m sensor x rule r = x > 4 4294967295m ago")
 assert "4,294,967,299 values, which take 1,073,741,832 bytes" in tremor("compile", "rules")
+
+Path("rules").write_text("tick 1m sensor x from 0 to 50 step 1 rule r = mean(x, 4294967295m) > 4")
+assert "4,294,967,300 values, which take 4,294,967,320 bytes" in tremor("compile", "rules")

@@ -5,11 +5,13 @@ Each run tries some new seeds. To repeat one, set SEED.
 """
 import datetime
 import functools
+import math
 import os
 import random
 import re
 import shutil
 import subprocess
+from decimal import Decimal
 from pathlib import Path
 
 DRIVER = r"""
@@ -22,7 +24,7 @@ DRIVER = r"""
 #include "monitor.c"
 
 // Returns memory that's followed by an unusable range, as far as any 32-bit slot could reach.
-uint8_t *fenced(size_t bytes) {
+void *fenced(size_t bytes) {
   size_t page = sysconf(_SC_PAGESIZE), usable = (bytes + page - 1) / page * page;
   uint8_t *start = mmap(NULL, usable + (1u << 30), PROT_NONE, MAP_PRIVATE | MAP_ANONYMOUS, -1, 0);
   if (start == MAP_FAILED || mprotect(start, usable, PROT_READ | PROT_WRITE)) exit(3);
@@ -73,6 +75,19 @@ def random_levels(rng, count):
     return levels[:count]
 
 
+def random_inequality(rng):
+    left, right = (f"{rng.choice(['mean', 'change'])}({rng.choice('xy')}, {rng.randint(1, 9)}s)"
+                   for _ in range(2))
+    right = rng.choice([rng.randint(-4, 8) / 4, right, f"{rng.randint(1, 30) / 10} * {right}"])
+    return f"{left} {rng.choice(['<', '<=', '>', '>='])} {right}"
+
+
+def levels_around_ties(step, multiples):
+    ties = [float(multiple - step / 2) for multiple in multiples]
+    return [level for tie in ties
+            for level in (math.nextafter(tie, -math.inf), tie, math.nextafter(tie, math.inf))]
+
+
 def build(source, rule_count, flags, place_queues="", move_cursors=""):
     Path("monitor.c").write_text(source)
     Path("driver.c").write_text(DRIVER)
@@ -98,23 +113,25 @@ def build_fenced(source, rule_count):
 
     Even a sanitizer would miss an overrun into the struct's next field, so each queue moves out.
     """
-    ring = r"uint8_t (queue\d+)\[(\d+)\];"
-    places = "".join(f"monitor.{name} = fenced({size});" for name, size in re.findall(ring, source))
+    ring = r"uint(\d+)_t (\w+)\[(\d+)\];"
+    places = "".join(f"monitor.{name} = fenced({int(bits) // 8 * int(size)});"
+                     for bits, name, size in re.findall(ring, source))
 
     # A new queue is the same wherever its cursor is. These start near the end, so that all wrap.
     pushes = re.findall(r"push\(m->(queue\d+), (\d+),", source)
+    pushes += re.findall(r"(readings\d+)_newest = next_slot\((\d+),", source)
     moves = "".join(f"monitor.{name}_newest = {max(int(last) - 3, 0)};" for name, last in pushes)
 
-    source, moved = re.subn(ring, r"uint8_t *\1;", source)
+    source, moved = re.subn(ring, r"uint\1_t *\2;", source)
     assert moved == len(pushes) > 0
     source = re.sub(r"_Static_assert\(sizeof\(struct tremor_monitor.*", "", source)
     build(source, rule_count, ["-fsanitize=undefined", "-fsanitize-undefined-trap-on-error"],
           places, moves)
 
 
-def compare(conditions, xs, ys, builds=(build_as_printed, build_fenced)):
+def compare(conditions, xs, ys, builds=(build_as_printed, build_fenced), sensors="x, y"):
     rules = "".join(f"rule r{at} = {condition}\n" for at, condition in enumerate(conditions))
-    Path("rules").write_text("tick 1s\nsensor x, y\n" + rules)
+    Path("rules").write_text(f"tick 1s\nsensor {sensors}\n" + rules)
     start = datetime.datetime(2027, 1, 7)
     Path("series").write_text("time,x,y\n" + "".join(
         f"{(start + datetime.timedelta(seconds=tick)).isoformat()}Z,{x},{y}\n"
@@ -143,6 +160,11 @@ for seed in [*range(4), *range(first_new_seed, first_new_seed + 4)]:
     conditions = [random_condition(rng, 1 + at % 4) for at in range(80)]
     compare(conditions, random_levels(rng, 2000), random_levels(rng, 2000))
 
+    conditions = [random_inequality(rng) for _ in range(30)] + conditions[:4]
+    xs, ys = ([float(level) + rng.randint(-4, 4) / 20 for level in random_levels(rng, 2000)]
+              for _ in "xy")
+    compare(conditions, xs, ys, sensors="x from -0.25 to 2 step 0.25, y from 0 to 2.1 step 0.1")
+
 # Fill and empty the windows on both sides of each change in a counter's width.
 conditions = ["x > 1 within 4294967295s", "x < 1e20", "x > -2.5e-7"]
 for span in (255, 256, 65535, 65536):
@@ -160,6 +182,23 @@ compare(["x > 1 4294967295s ago", "x > 1 2s ago", "x > 1 for 3s of 4294967295s"]
 levels = ["0.1", "0.3", "-0.3", "0", "5e-324", "2.2250738585072014e-308", "1.7976931348623157e308"]
 compare([f"x {relation} {level}" for level in levels for relation in "<>"], levels, levels,
         builds=[build_as_printed, *builds_with_other_precisions()])
+
+# A level at a tie, or a float away from one, is rounded alike whatever the compiler's precision.
+rng = random.Random(first_new_seed)
+for step, most in [("0.1", 10), ("7e-18", 10**14), ("1e-7", 10**9), ("3", 333_333_333_333_333)]:
+    step = Decimal(step)
+    multiples = [step * count for count in [0, 1, most, *rng.sample(range(-most, most), 20)]]
+    levels = levels_around_ties(step, multiples)
+    compare([f"mean(x, 1s) >= {multiple}" for multiple in multiples], levels, levels,
+            builds=[build_as_printed, build_fenced, *builds_with_other_precisions()],
+            sensors=f"x from {-step * most} to {step * most} step {step}, y")
+
+# Both sides come within 3% of 2^63, in each direction.
+end = 10**15 - 1
+levels = [end] * 9001 + ["nan"] + [-end] * 9001 + [end - 1] * 9001
+compare([f"mean(x, 9000s) >= {end}", f"mean(x, 9000s) <= -{end}", "mean(x, 1s) > mean(y, 9000s)",
+         "change(x, 9000s) < 2 * mean(y, 9000s)"], levels, levels,
+        sensors=f"x from -{end} to {end} step 1, y from -{end} to {end} step 1")
 
 # The fence works: a queue that's one byte too short crashes.
 Path("rules").write_text("tick 1s sensor x, y rule r = x < 1 4s ago")
