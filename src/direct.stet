@@ -82,6 +82,8 @@ fn evaluate(
   readings: Readings,
   history: ProofOnly<List<Readings>>,
 ) -> Verdict {
+  proved require every ledger in ledgers { is_current(ledger, history) }
+
   match condition {
     :compare(comparison) => comparison.judge(readings[comparison.sensor])
     :weigh(inequality) => {

@@ -187,7 +187,7 @@ pub spec fn relates(left: Int, relation: Relation, right: Int) -> Bool {
   }
 }
 
-proof fn weights_keep_order(inequality: Inequality, left: Int, right: Int) {
+pub proof fn weights_keep_order(inequality: Inequality, left: Int, right: Int) {
   require inequality.terms.right is not none or right == 1
   claim inequality.terms.holds(left, right) == relates(
     left * inequality.left_weight,

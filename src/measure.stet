@@ -115,6 +115,33 @@ pub spec fn is_within(past: [Steps?], range: Range) -> Bool {
   }
 }
 
+// A measure whose readings are all there has just one value, which is their plain sum or
+// difference.
+pub proof fn is_exact_if_complete(measure: Measure, past: [Steps?]) {
+  spec window = past[max(past.size - measure.span, 0)..]
+  claim if measure.kind == :mean and window.size == measure.span and not window.has(none) {
+    measure.least(past) == window.sum(reading => reading else 0)
+      and measure.greatest(past) == measure.least(past)
+  }
+
+  claim if measure.kind == :change
+      and past.last() is some(some(now))
+      and past.get(past.size - 1 - measure.span) is some(some(then)) {
+    measure.least(past) == now - then and measure.greatest(past) == now - then
+  }
+
+  sum_is_plain(past, measure.span, measure.gauge.range.low)
+  sum_is_plain(past, measure.span, measure.gauge.range.high)
+}
+
+proof fn sum_is_plain(past: [Steps?], span: Size, if_missing: Int) {
+  claim if span <= past.size and not past[past.size - span..].has(none) {
+    window_sum(past, span, if_missing) == past[past.size - span..].sum(reading => reading else 0)
+  }
+
+  if span > 0 { sum_is_plain(past, span - 1, if_missing) }
+}
+
 // No history takes a measure past its magnitude, however long it is.
 pub proof fn is_bounded(measure: Measure, past: [Steps?]) {
   require is_within(past, measure.gauge.range)

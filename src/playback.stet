@@ -3,9 +3,12 @@
 part proofs/gaps
 
 import ./compiler { is_translation }
+import ./inequality { Inequality, relates, weights_keep_order }
+import ./measure { Gauge, Measure, is_bounded, is_within, window_sum }
 import ./monitor { Monitor }
 import ./program { Program }
-import ./reading { Level, Readings }
+import ./range { Range, Steps }
+import ./reading { Level, Readings, Sensor, is_missing }
 import ./recording { Recording }
 import ./rulebook { Rulebook }
 import ./verdict { Verdict }
@@ -89,9 +92,9 @@ pub proof fn gaps_decide_nothing(
   truth: [Readings],
 ) {
   require is_translation(playback.monitor.program, book), rule < book.rules.size
-  require could_have_happened(truth, playback.series, playback.ticks)
+  require could_have_happened(truth, playback.series, playback.ticks, book.sensors)
 
-  // If the monitor says true or false, that's so whatever the missing readings had been.
+  // True or false is so whatever the missing and out-of-range readings had been.
   claim playback.verdict(rule) == :unknown
     or playback.verdict(rule) == book.verdict(book.rules[rule].condition, truth)
 
@@ -101,19 +104,27 @@ pub proof fn gaps_decide_nothing(
 }
 
 // `truth` has every reading that was recorded in the first `ticks` ticks, and ends with them. It
-// may have anything at all for a blank cell or an absent row, and any number of ticks before the
-// first. This reads the rows themselves, so it doesn't rely on what `Recording.history` makes of a
-// gap.
-pub spec fn could_have_happened(truth: [Readings], series: Recording, ticks: Int) -> Bool {
+// may have anything at all for a blank cell, a level that's out of range or an absent row, and any
+// number of ticks before the first. This reads the rows themselves, so it doesn't rely on what
+// `Recording.history` makes of a gap.
+pub spec fn could_have_happened(
+  truth: [Readings],
+  series: Recording,
+  ticks: Int,
+  sensors: [Sensor],
+) -> Bool {
   earlier = truth.size - ticks
   earlier >= 0
     and (every readings in truth { readings.size == series.sensor_count })
     and every row in series.rows {
-      if row.tick < ticks { keeps_readings(row.readings, truth[earlier + row.tick]) }
+      if row.tick < ticks {
+        keeps_readings(row.readings, truth[earlier + row.tick], sensors)
+      }
     }
 }
 
-pub spec fn keeps_readings(readings: [Level?], fuller: [Level?]) -> Bool {
-  readings.size == fuller.size
-    and every sensor, reading in readings { reading is none or identical(reading, fuller[sensor]) }
+pub spec fn keeps_readings(readings: [Level?], fuller: [Level?], sensors: [Sensor]) -> Bool {
+  readings.size == fuller.size and every sensor, reading in readings {
+    is_missing(reading, sensors.get(sensor)?.range?.value) or identical(reading, fuller[sensor])
+  }
 }

@@ -2,11 +2,12 @@
 part of playback
 
 // `fuller` has every reading that `history` has. It may also have any readings at all in place of
-// the missing ones, and any number of ticks before the first.
-spec fn fills_in(history: [Readings], fuller: [Readings]) -> Bool {
+// the missing and out-of-range ones, and any number of ticks before the first.
+spec fn fills_in(history: [Readings], fuller: [Readings], sensors: [Sensor]) -> Bool {
   earlier = fuller.size - history.size
-  earlier >= 0
-    and every tick, readings in history { keeps_readings(readings, fuller[earlier + tick]) }
+  earlier >= 0 and every tick, readings in history {
+    keeps_readings(readings, fuller[earlier + tick], sensors)
+  }
 }
 
 proof fn history_has_each_tick(series: Recording, ticks: Int) {
@@ -28,7 +29,7 @@ spec fn is_refined(past: [Verdict], fuller: [Verdict]) -> Bool {
 }
 
 proof fn past_is_refined(book: Rulebook, id: Int, history: [Readings], fuller: [Readings]) {
-  require fills_in(history, fuller), 0 <= id < book.conditions.size
+  require fills_in(history, fuller, book.sensors), 0 <= id < book.conditions.size
   decreases (history.size, id)
   claim is_kept(book.verdict(id, history), book.verdict(id, fuller))
   claim is_refined(book.past(id, history), book.past(id, fuller))
@@ -36,7 +37,13 @@ proof fn past_is_refined(book: Rulebook, id: Int, history: [Readings], fuller: [
   if history.size == 0 { return }
   past_is_refined(book, id, history[..history.size - 1], fuller[..fuller.size - 1])
   match book.conditions[id] {
-    :compare(_) | :weigh(_) => {}
+    :compare(_) => {}
+    :weigh(inequality) => {
+      (left, right) = inequality.terms.gauges()
+      readings_are_kept(left, history, fuller, book.sensors)
+      readings_are_kept(right, history, fuller, book.sensors)
+      inequality_is_kept(inequality, history, fuller)
+    }
     :opposite(a) | :ago(a, _) => past_is_refined(book, a, history, fuller)
     :within(a, span) | :throughout(a, span) | :at_least(a, _, span) => {
       past_is_refined(book, a, history, fuller)
@@ -81,4 +88,71 @@ proof fn since_is_kept(
   require past.size == anchor.size, fuller.size == fuller_anchor.size
   claim is_kept(windows.ever_since(past, anchor), windows.ever_since(fuller, fuller_anchor))
   claim is_kept(windows.once_since(past, anchor), windows.once_since(fuller, fuller_anchor))
+}
+
+// The two pasts end at the same tick.
+spec fn keeps_steps(past: [Steps?], fuller: [Steps?]) -> Bool {
+  earlier = fuller.size - past.size
+  earlier >= 0
+    and every tick in 0..past.size { past[tick] is none or past[tick] == fuller[earlier + tick] }
+}
+
+proof fn readings_are_kept(
+  gauge: Gauge,
+  history: [Readings],
+  fuller: [Readings],
+  sensors: [Sensor],
+) {
+  require fills_in(history, fuller, sensors)
+  require gauge.sensor < sensors.size and sensors[gauge.sensor].range == gauge.range
+  claim keeps_steps(gauge.past(history), gauge.past(fuller))
+
+  if history.size == 0 { return }
+  readings_are_kept(gauge, history[..history.size - 1], fuller[..fuller.size - 1], sensors)
+  prove keeps_readings(history[history.size - 1], fuller[fuller.size - 1], sensors)
+}
+
+proof fn inequality_is_kept(inequality: Inequality, history: [Readings], fuller: [Readings]) {
+  spec left = inequality.terms.left
+  spec right = inequality.terms.right else left
+
+  require keeps_steps(left.gauge.past(history), left.gauge.past(fuller))
+  require keeps_steps(right.gauge.past(history), right.gauge.past(fuller))
+
+  claim is_kept(inequality.terms.verdict(history), inequality.terms.verdict(fuller))
+
+  bounds_narrow(left, left.gauge.past(history), left.gauge.past(fuller))
+  bounds_narrow(right, right.gauge.past(history), right.gauge.past(fuller))
+  prove every x: Int {
+    every y: Int {
+      if inequality.terms.right is not none or y == 1 {
+        inequality.terms.holds(x, y) == relates(
+          x * inequality.left_weight,
+          inequality.terms.relation,
+          y * inequality.right_weight,
+        )
+      }
+    }
+  } by {
+    weights_keep_order(inequality, x, y)
+  }
+}
+
+proof fn bounds_narrow(measure: Measure, past: [Steps?], fuller: [Steps?]) {
+  require keeps_steps(past, fuller), is_within(fuller, measure.gauge.range)
+  claim measure.least(past)
+    <= measure.least(fuller)
+    <= measure.greatest(fuller)
+    <= measure.greatest(past)
+
+  is_bounded(measure, fuller)
+  sums_narrow(past, fuller, measure.span, measure.gauge.range)
+}
+
+proof fn sums_narrow(past: [Steps?], fuller: [Steps?], span: Size, range: Range) {
+  require keeps_steps(past, fuller), is_within(fuller, range)
+  claim window_sum(past, span, range.low) <= window_sum(fuller, span, range.low)
+  claim window_sum(past, span, range.high) >= window_sum(fuller, span, range.high)
+
+  if span > 0 { sums_narrow(past, fuller, span - 1, range) }
 }
