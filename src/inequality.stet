@@ -119,10 +119,9 @@ pub fn Inequality.judge(
   claim result == @terms.verdict(history)
   claim never panics
 
-  spec other = @terms.right else @terms.left
-  proof is_bounded(@terms.left, @terms.left.gauge.past(history))
-  proof is_bounded(other, other.gauge.past(history))
   plain = right else Bounds { least: 1, greatest: 1 }
+  proof side_fits(@terms.left, left, @left_weight, history)
+  proof side_fits(@terms.right, plain, @right_weight, history)
   (a, b) = (left.times(@left_weight), plain.times(@right_weight))
   proof weights_keep_order(self, left.least, plain.greatest)
   proof weights_keep_order(self, left.greatest, plain.least)
@@ -185,6 +184,21 @@ pub spec fn relates(left: Int, relation: Relation, right: Int) -> Bool {
     :below => left < right
     :above => left > right
   }
+}
+
+proof fn side_fits(side: Measure?, bounds: Bounds, weight: Int, history: [Readings]) {
+  require if side is some(measure) {
+    measure.is_current(bounds, history)
+      and 0 < weight
+      and weight * measure.magnitude() <= Int.max_value()
+  }
+
+  claim if side is not none {
+    -Int.max_value() <= bounds.least * weight <= bounds.greatest * weight <= Int.max_value()
+  }
+
+  measure = side else return
+  is_bounded(measure, measure.gauge.past(history))
 }
 
 pub proof fn weights_keep_order(inequality: Inequality, left: Int, right: Int) {
