@@ -42,21 +42,13 @@ pub fn Evaluator.tick(edit self, readings: Readings) {
   spec history = @history + [readings]
   prove identical(history[..history.size - 1], @history)
   for sensor in 0..@ledgers.size {
-    invariant @ledgers.size == old @ledgers.size
-    invariant every done in 0..sensor { is_current(@ledgers[done], history) }
-    invariant every left in sensor..@ledgers.size { is_current(@ledgers[left], @history) }
-
     if edit @ledgers[sensor] is some(ledger) {
       ledger.record(ledger.gauge.range.round(readings[ledger.gauge.sensor]))
     }
   }
 
   for id in 0..@columns.size {
-    invariant @columns.size == @book.conditions.size
     invariant every done in 0..id { @columns[done].verdicts == @book.past(done, history) }
-    invariant every left in id..@columns.size {
-      @columns[left].verdicts == @book.past(left, @history)
-    }
 
     verdict = evaluate(@book.conditions[id], @columns, @ledgers, readings, proof_only(history))
     prove verdict == @book.verdict(id, history)

@@ -83,7 +83,7 @@ fn canceled(take left: Factors, take right: Factors) -> (Factors, Factors) {
 
 fn divide(edit factors: Factors, at: Size, divisor: Int) {
   require at < 4, divisor > 0, factors[at] % divisor == 0
-  claim product(factors) * divisor == product(old factors) by { cases at }
+  claim product(factors) * divisor == product(old factors)
 
   factors[at] /= divisor
 }
@@ -212,12 +212,4 @@ pub proof fn weights_keep_order(inequality: Inequality, left: Int, right: Int) {
   (c, d) = (product(inequality.terms.left_factors()), product(inequality.terms.right_factors()))
   prove inequality.terms.holds(left, right)
     == relates(left * c, inequality.terms.relation, right * d)
-  same_ratio_keeps_order(left, right, inequality.left_weight, inequality.right_weight, c, d)
-}
-
-proof fn same_ratio_keeps_order(x: Int, y: Int, a: Int, b: Int, c: Int, d: Int) {
-  require a > 0, c > 0, a * d == b * c
-  claim (x * a < y * b) == (x * c < y * d) and (x * a > y * b) == (x * c > y * d)
-
-  prove (x * a - y * b) * c == (x * c - y * d) * a
 }

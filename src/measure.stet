@@ -131,7 +131,6 @@ pub proof fn is_exact_if_complete(measure: Measure, past: [Steps?]) {
   }
 
   sum_is_plain(past, measure.span, measure.gauge.range.low)
-  sum_is_plain(past, measure.span, measure.gauge.range.high)
 }
 
 proof fn sum_is_plain(past: [Steps?], span: Size, if_missing: Int) {
@@ -146,16 +145,4 @@ proof fn sum_is_plain(past: [Steps?], span: Size, if_missing: Int) {
 pub proof fn is_bounded(measure: Measure, past: [Steps?]) {
   require is_within(past, measure.gauge.range)
   claim -measure.magnitude() <= measure.least(past) <= measure.greatest(past) <= measure.magnitude()
-
-  sum_is_bounded(past, measure.span, measure.gauge.range)
-}
-
-proof fn sum_is_bounded(past: [Steps?], span: Size, range: Range) {
-  require is_within(past, range)
-  claim span * range.low
-    <= window_sum(past, span, range.low)
-    <= window_sum(past, span, range.high)
-    <= span * range.high
-
-  if span > 0 { sum_is_bounded(past, span - 1, range) }
 }

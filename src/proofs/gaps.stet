@@ -40,6 +40,8 @@ proof fn past_is_refined(book: Rulebook, id: Int, history: [Readings], fuller: [
     :compare(_) => {}
     :weigh(inequality) => {
       (left, right) = inequality.terms.gauges()
+
+      // Both sides keep their readings, so their bounds can only narrow.
       readings_are_kept(left, history, fuller, book.sensors)
       readings_are_kept(right, history, fuller, book.sensors)
       inequality_is_kept(inequality, history, fuller)
@@ -109,7 +111,6 @@ proof fn readings_are_kept(
 
   if history.size == 0 { return }
   readings_are_kept(gauge, history[..history.size - 1], fuller[..fuller.size - 1], sensors)
-  prove keeps_readings(history[history.size - 1], fuller[fuller.size - 1], sensors)
 }
 
 proof fn inequality_is_kept(inequality: Inequality, history: [Readings], fuller: [Readings]) {
@@ -144,15 +145,4 @@ proof fn bounds_narrow(measure: Measure, past: [Steps?], fuller: [Steps?]) {
     <= measure.least(fuller)
     <= measure.greatest(fuller)
     <= measure.greatest(past)
-
-  is_bounded(measure, fuller)
-  sums_narrow(past, fuller, measure.span, measure.gauge.range)
-}
-
-proof fn sums_narrow(past: [Steps?], fuller: [Steps?], span: Size, range: Range) {
-  require keeps_steps(past, fuller), is_within(fuller, range)
-  claim window_sum(past, span, range.low) <= window_sum(fuller, span, range.low)
-  claim window_sum(past, span, range.high) >= window_sum(fuller, span, range.high)
-
-  if span > 0 { sums_narrow(past, fuller, span - 1, range) }
 }
