@@ -143,16 +143,17 @@ pub spec fn Ratio.times(self, other: Ratio) -> Ratio {
 // The verdict of exact arithmetic on the full history.
 pub spec fn Terms.verdict(self, history: [Readings]) -> Verdict {
   past = @left.gauge.past(history)
-  (right_least, right_greatest) = match @right {
-    some(right) =>
-      (right.least(right.gauge.past(history)), right.greatest(right.gauge.past(history)))
-    none => (1, 1)
-  }
+  (right_least, right_greatest) = @right_bounds(history)
 
   // Every other pair of possible values is between these two.
   at_lowest = @holds(@left.least(past), right_greatest)
   at_highest = @holds(@left.greatest(past), right_least)
   if at_lowest == at_highest { Verdict.known(at_lowest) } else { :unknown }
+}
+
+pub spec fn Terms.right_bounds(self, history: [Readings]) -> (Int, Int) {
+  right = @right else return (1, 1)
+  (right.least(right.gauge.past(history)), right.greatest(right.gauge.past(history)))
 }
 
 // Whether it's true when its measures come to these numbers of steps.
@@ -201,7 +202,28 @@ proof fn side_fits(side: Measure?, bounds: Bounds, weight: Int, history: [Readin
   is_bounded(measure, measure.gauge.past(history))
 }
 
-pub proof fn weights_keep_order(inequality: Inequality, left: Int, right: Int) {
+// True or false is so for every pair of values, from each side's least to its greatest.
+pub proof fn holds_for_every_value(
+  inequality: Inequality,
+  history: [Readings],
+  left: Int,
+  right: Int,
+) {
+  spec terms = inequality.terms
+  spec past = terms.left.gauge.past(history)
+  spec ends = terms.right_bounds(history)
+
+  require terms.left.least(past) <= left <= terms.left.greatest(past), ends.0 <= right <= ends.1
+
+  claim terms.verdict(history) == :unknown
+    or terms.verdict(history) == Verdict.known(terms.holds(left, right))
+
+  weights_keep_order(inequality, terms.left.least(past), ends.1)
+  weights_keep_order(inequality, left, right)
+  weights_keep_order(inequality, terms.left.greatest(past), ends.0)
+}
+
+proof fn weights_keep_order(inequality: Inequality, left: Int, right: Int) {
   require inequality.terms.right is not none or right == 1
   claim inequality.terms.holds(left, right) == relates(
     left * inequality.left_weight,

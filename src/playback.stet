@@ -3,11 +3,11 @@
 part proofs/gaps
 
 import ./compiler { is_translation }
-import ./inequality { Inequality, relates, weights_keep_order }
-import ./measure { Gauge, Measure, is_bounded, is_within, window_sum }
+import ./inequality { Inequality, holds_for_every_value }
+import ./measure { Gauge, Measure, is_within }
 import ./monitor { Monitor }
 import ./program { Program }
-import ./range { Range, Steps }
+import ./range { Steps }
 import ./reading { Level, Readings, Sensor, is_missing }
 import ./recording { Recording }
 import ./rulebook { Rulebook }

@@ -122,21 +122,12 @@ proof fn inequality_is_kept(inequality: Inequality, history: [Readings], fuller:
 
   claim is_kept(inequality.terms.verdict(history), inequality.terms.verdict(fuller))
 
-  bounds_narrow(left, left.gauge.past(history), left.gauge.past(fuller))
+  past = left.gauge.past(fuller)
+  bounds_narrow(left, left.gauge.past(history), past)
   bounds_narrow(right, right.gauge.past(history), right.gauge.past(fuller))
-  prove every x: Int {
-    every y: Int {
-      if inequality.terms.right is not none or y == 1 {
-        inequality.terms.holds(x, y) == relates(
-          x * inequality.left_weight,
-          inequality.terms.relation,
-          y * inequality.right_weight,
-        )
-      }
-    }
-  } by {
-    weights_keep_order(inequality, x, y)
-  }
+  (least, greatest) = inequality.terms.right_bounds(fuller)
+  holds_for_every_value(inequality, history, left.least(past), greatest)
+  holds_for_every_value(inequality, history, left.greatest(past), least)
 }
 
 proof fn bounds_narrow(measure: Measure, past: [Steps?], fuller: [Steps?]) {
