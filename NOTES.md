@@ -16,13 +16,6 @@ None.
 
 ## Other rules
 - Each part of a rule is judged by itself. So `x > 1 or x <= 1` is unknown when x is missing.
-- A range's step is positive, both ends are multiples of it, and the first is below the second.
-- `mean` and `change` need a sensor with a range, and round each reading to the nearest step.
-- A comparison of measures is true or false only if it's so from each side's least possible value to
-  its greatest. It's refused if a multiplier isn't positive, or a station couldn't compute it exactly.
-- All measures of a sensor share one queue of its readings, and a range alone keeps none.
-- A tick's work doesn't grow with a window's length, in `check` either.
-- `mean`, `change`, `from`, `to` and `step` can be names.
 - A window is at most 4,294,967,295 ticks, since a station's counters have at most 32 bits.
 - A tick is at most about 36,000 years.
 - Parentheses nest fewer than 500 deep.
@@ -31,8 +24,9 @@ None.
 - A name is defined once, before it's used. It may have any letters, and can't be a keyword or `time`.
 - A listing writes `sensor timer1 < 5` or `rule v1 = v0` if the name is like a step's.
 - A rules file needs at least one `rule`. A `let` that no rule uses takes no memory.
-- Readings and thresholds are compared as 64-bit floats. An infinite one is refused, except by the C,
-  which takes an infinite reading as missing.
+- Readings are compared with plain thresholds and a range's ends as 64-bit floats. An infinite one is
+  refused, even for a sensor with a range, except by the C, which takes an infinite reading as missing.
+- A comparison of measures that's beyond the limits is refused even in a `let` that no rule uses.
 - The C refuses to build with `-ffast-math` or `-Ofast`, which would drop its test for NaN.
 - A series needs at least one row, and a column for every declared sensor. Other columns are ignored.
 - A row that's off the ticks, repeated or out of order is refused, and never moved to a near tick.
@@ -40,4 +34,5 @@ None.
 - Times are read to the microsecond, and printed in UTC. A leap second is read as the one after it,
   so a series that has both is refused.
 - `run` and `check` keep a queued verdict in a byte, where the C packs four into one. So the longest
-  queue takes them 4 GB, however short the series.
+  queue takes them 4 GB, however short the series. They reserve 8 bytes for each kept reading, and
+  exit with 102 if the machine can't: the longest measure needs 34 GB.

@@ -26,6 +26,7 @@ with `| head`, ends it quietly with 141.
 | Condition | True when | Kept in |
 |-|-|-|
 | `x > 4.5`, and `>=`, `<`, `<=` | this tick's reading compares so | |
+| `mean(x, 10m) > 4.5`, and other measures | see below | a queue of readings, and two bounds |
 | `not p`, `p and q`, `p or q` | as usual | |
 | `p for 10m` | p held at every tick of the last 10 minutes | a timer |
 | `p within 10m` | p held at some tick of them | a timer |
@@ -39,9 +40,59 @@ for 5m` could mean two things, so it needs parentheses. A duration is a whole nu
 `m`, `h` or `d`, and of ticks. A window includes the current tick, so with `tick 1m`, `for 10m` is
 ten readings.
 
-A comparison is unknown if its reading is missing, and everything is unknown before the first tick.
+A plain comparison is unknown if its reading is missing, and so is everything before the first tick.
 Any other condition is unknown if its unknown parts could change the answer. So one missed reading
 among nine quiet ones makes "quiet for 10m" unknown, but one loud reading makes it false.
+
+If q has been false at every tick so far, it may still have held before the first. So `p ever since
+q` is unknown until p is false, and false from then on. `p once since q` is unknown until p holds, and
+true from then on: a station that starts during unrest raises the alarm with no quiet spell on record.
+
+## Ranges and measures
+
+    tick 1m
+    sensor tremor from 0 to 50 step 0.01, wind, tilt from -5 to 5 step 0.1
+    rule surge = mean(tremor, 10m) > 2.5 * mean(tremor, 1h)
+    rule steady = change(tilt, 2m) >= -1
+
+A sensor may declare what it can read. The step is positive, both ends are multiples of it, and the
+first is below the second. A reading outside the range, such as a logger's -999, is missing for every
+rule, on a station too.
+
+**A range must cover all that the instrument can really measure.** With the range above, a real
+tremor of 60 is thrown away, and `tremor > 4.5` is unknown just when it matters most. A measure takes
+it to have been 50 at most, and so can be wrongly true or false.
+
+A measure needs a sensor with a range:
+
+- `mean(x, 10m)` averages x over the same ticks as `for 10m`.
+- `change(x, 10m)` is x now, minus x at the tick 10 minutes before.
+
+It's followed by `>`, `>=`, `<` or `<=`, and then a number, a measure of any sensor, or a positive
+number times one. That goes wherever `x > 4.5` can. `mean`, `change`, `from`, `to` and `step` can
+still be names.
+
+In a measure, a reading counts as the nearest multiple of the step. **A tie goes away from zero,** so
+with a step of 0.1, 0.15 counts as 0.2 and -0.15 as -0.2. Readings are 64-bit floats, and one that's
+the same float as a tie is a tie. The range and a plain `x > 4.5` judge the unrounded reading. From
+there the arithmetic is exact, on the rules' numbers as written: the mean of 0.1 and 0.2 equals 0.15.
+
+A missing reading, or one before the first tick, could have been anything in the range. So a measure
+has a least and a greatest possible value. The comparison is true if it holds for all values between
+them, false if for none, and otherwise unknown. Each side is bounded by itself, even when both lack
+the same reading.
+
+A station computes in 64-bit integers, so rules are refused beyond these **limits**:
+
+- A number in a range or beside a measure has at most 18 digits and 18 decimal places, written out.
+- A range's ends have at most 15 digits, when written to as many decimal places as its step. Neither
+  limit counts leading zeros, and a step of 0.50 has one place.
+- A comparison is made into `a * L > b * R`, where a and b are whole numbers in lowest terms. L and R
+  are counted in steps, a mean as its window's sum, and R is 1 if there's only a number. For any
+  readings in range, each side has to stay within ±(2^63 - 1), or about 9.2e18.
+
+At `tick 1s`, with x from 0 to 10000 step 0.001, `mean(x, 1h) > 2.5 * mean(x, 1d)` is `48 * L > 5 *
+R`, and reaches only 4.3e12.
 
 ## Series
 
@@ -50,13 +101,16 @@ Rows are in order, and a whole number of ticks apart. A cell that's blank, `NA` 
 reading, and so is every reading of a tick that has no row. Rows more than 366 days apart are refused
 as a clock's fault, unless you raise `--max-gap`, as in `--max-gap 20000h`.
 
+The last line needs no line end, so a series that was cut off inside its last cell can't be told from
+a whole one. `0.9e2` may then be read as `0.9`, and count as quiet.
+
 `check` keeps the full history. For the example's rules on a year of 10-second readings, it takes
 about 2 seconds and 300 MB. A tick with no row takes about as long as any other, but an outage's
 length costs no memory.
 
 ## The update program
 
-The rules above compile to this:
+The first rules above compile to this:
 
     Update program, run once every 60s
       values  step
@@ -90,26 +144,67 @@ doesn't look for every condition that means the same. It doesn't regroup `a and 
 `c and b and a`, so name such a part with `let`. And `p for 1d of 1d` takes a queue, where `p for 1d`
 takes a timer.
 
+The rules with measures compile to this:
+
+    Update program, run once every 60s
+      values  step
+          62  readings0: push tremor in steps, keep ages 0 to 60
+           2  sum1: add readings0[0], drop readings0[10]
+           2  sum2: add readings0[0], drop readings0[60]
+           1  v3 = 12 * sum1 > 5 * sum2                      # surge
+           4  readings4: push tilt in steps, keep ages 0 to 2
+           2  change5 = readings4[0] - readings4[2]
+           1  v6 = change5 < -10                             # not steady
+
+    Ranges
+      tremor from 0 to 50 step 0.01
+      tilt from -5 to 5 step 0.1
+
+    Verdicts
+      surge = v3
+      steady = not v6
+
+    Memory: 74 values, which take 148 bytes on a station
+
+Every step takes a reading outside those ranges as missing.
+
+- A queue of **readings** has one for each age, as a whole number of steps from zero, and a cursor.
+  They all start as missing. A sensor's measures share one, sized for the longest. A range alone
+  keeps none.
+- A **sum** has the least and the greatest total of a mean's window, in which a missing reading is the
+  bottom and the top of the range. It starts with a whole window of those.
+- A **change** has the least and the greatest difference of two readings.
+- A comparison of those is the `a * L > b * R` above, with any factor of 1 left out. A measure that's
+  written twice is computed once.
+
+A tick's work doesn't grow with a window's length. On a station, a kept reading takes 1, 2, 4 or 8
+bytes, as its range needs.
+
 The bytes are those of the C program's one struct, and leave out its code, its stack and the current
 readings.
 
 ## What's proved
 
 The proofs start from the parsed rules, and from the time and the levels that were read from each
-row. They assume that memory doesn't run out. src/windows.stet and src/rulebook.stet define the
-verdict of the full history.
+row. They assume that memory doesn't run out. src/rulebook.stet defines the verdict of the full
+history, with src/windows.stet, src/measure.stet and src/inequality.stet.
 
 **Verdicts** (src/playback.stet, which both `run` and `check` use)
 - At every tick, the compiled monitor gives the same verdict as the full history.
-- A missing reading never counts as a quiet one. If the monitor says true or false, that's the
-  verdict whatever the missing readings and absent rows had held, and whatever came before the first.
+- A missing or out-of-range reading never counts as a quiet one. If the monitor says true or false,
+  that's the verdict whatever those readings and absent rows had held, and whatever came before the
+  first, so long as it was within the sensor's range.
+- A measure never drifts or overflows. After any number of ticks, its verdict is the one that exact
+  arithmetic gives on the rounded readings. Rounding is proved to stay in the range, but that it
+  finds the nearest step is only tested.
 - The monitor gets every tick from the first row to the last, once and in order. A row's time is
   accepted just when it's later than the last by whole ticks, and within `--max-gap`. The row is
   then played at exactly that time (src/recording.stet).
 
 **Memory** (src/monitor.stet)
 - The monitor always holds exactly as many values as the compiler declared. A queue is counted by
-  its real length, and a timer or a counter as its two numbers. A tick never allocates memory.
+  its real length, whether of verdicts or of readings, and a timer, a counter, a sum or a change as
+  its two numbers. A tick never allocates memory.
 
 **Compiling** (src/parser.stet and src/compiler.stet)
 - The parser never panics, unless it runs out of stack. That its limit on nesting prevents that is
@@ -135,6 +230,9 @@ verdict of the full history.
 - **Reading text:** that a rule's text means what this page says, and that each line of a series
   becomes a row with the right time and levels, and with none for a blank, `NA` or `NaN`. Random
   rules and series are compared with a slow model.
+- **Ranges and rounding:** that a range's ends become the right floats, and that a reading goes to the
+  nearest step, at and beside ties, in ranges of any size.
+- **The limits:** that rules within them are accepted.
 - **Sharing:** that `a and b` is shared with `b and a`, and a condition with its opposite, that an
   unused `let` is free, and that no queue is longer than it need be.
 - **The listing.** A reader that has only its text follows it as this page explains, on random rules.
@@ -145,10 +243,11 @@ verdict of the full history.
     what was never set, an integer that would wrap, or a constant that compilers could round
     differently. It also compares the struct's size with the declared bytes.
   - Built by `cc`, if there is one: optimized, and again with a fence after each queue and traps for
-    undefined behavior. Some thresholds are also tried with x87 arithmetic and with single-precision
-    constants. No station's own compiler or processor is tried, but any C compiler checks that the
-    struct fits in the declared bytes.
+    undefined behavior. Some thresholds and ties are also tried with x87 arithmetic and with
+    single-precision constants, and some measures near 2^63. No station's own compiler or processor
+    is tried, but any C compiler checks that the struct fits in the declared bytes.
 - **The command line:** that its commands, files and options reach the proved code, and that the
   program exits with the right codes.
 - **The wording** of messages, times and `check`'s report, and that report's tallies.
 - **That `check`'s comparison never panics,** and that an outage's length costs it no memory.
+- **That a tick's work doesn't grow with a window's length,** on a year with windows of 180 days.
