@@ -25,7 +25,7 @@ None.
 - A listing writes `sensor timer1 < 5` or `rule v1 = v0` if the name is like a step's.
 - A rules file needs at least one `rule`. A `let` that no rule uses takes no memory.
 - Readings are compared with plain thresholds and a range's ends as 64-bit floats. An infinite one is
-  refused, even for a sensor with a range, except by the C, which takes an infinite reading as missing.
+  refused, even for a sensor with a range. Only the C takes an infinite reading as missing.
 - A comparison of measures that's beyond the limits is refused even in a `let` that no rule uses.
 - The C refuses to build with `-ffast-math` or `-Ofast`, which would drop its test for NaN.
 - A series needs at least one row, and a column for every declared sensor. Other columns are ignored.

@@ -230,8 +230,8 @@ history, with src/windows.stet, src/measure.stet and src/inequality.stet.
 - **Reading text:** that a rule's text means what this page says, and that each line of a series
   becomes a row with the right time and levels, and with none for a blank, `NA` or `NaN`. Random
   rules and series are compared with a slow model.
-- **Ranges and rounding:** that a range's ends become the right floats, and that a reading goes to the
-  nearest step, at and beside ties, in ranges of any size.
+- **Ranges and rounding:** that a range's ends become the right floats, and that a reading goes to
+  the nearest step, at and beside ties, in ranges of any size.
 - **The limits:** that rules within them are accepted.
 - **Sharing:** that `a and b` is shared with `b and a`, and a condition with its opposite, that an
   unused `let` is free, and that no queue is longer than it need be.
