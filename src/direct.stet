@@ -40,7 +40,6 @@ pub fn Evaluator.tick(edit self, readings: Readings) {
   claim identical(@history, old @history + [readings]) and identical(@book, old @book)
 
   spec history = @history + [readings]
-  prove identical(history[..history.size - 1], @history)
   for sensor in 0..@ledgers.size {
     if edit @ledgers[sensor] is some(ledger) {
       ledger.record(ledger.gauge.range.round(readings[ledger.gauge.sensor]))

@@ -124,6 +124,8 @@ proof fn inequality_is_kept(inequality: Inequality, history: [Readings], fuller:
 
   past = left.gauge.past(fuller)
   bounds_narrow(left, left.gauge.past(history), past)
+
+  // The right side narrows too, so the fuller history's extremes are among the possible values.
   bounds_narrow(right, right.gauge.past(history), right.gauge.past(fuller))
   (least, greatest) = inequality.terms.right_bounds(fuller)
   holds_for_every_value(inequality, history, left.least(past), greatest)
