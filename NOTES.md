@@ -1,18 +1,25 @@
 # Notes
 
 ## Open questions
-None.
+1. May the bulletin have `unknown` cells? The ticket for `--every` asks for `false` in a period in
+   which a rule didn't fire. But if no tick was true and one was unknown, the rule may have fired, and
+   `false` would report an outage as a quiet hour. Rule 2 forbids that, so such a cell reads `unknown`.
+2. Is that right for a period that the series only partly covers? Its ticks before the first row or
+   after the last have no readings, so they count as unknown too. A series that ends at noon gives
+   that day `true` or `unknown`, and never `false`.
 
 ## Rules that must always hold
 1. At every tick, the monitor gives the same true, false or unknown verdict as the full history.
 2. A missing or out-of-range reading never counts as a quiet one, or as any other: a verdict of true
    or false would be the same whatever those readings had been, within any range that's declared.
+   That goes for a period's cell too, which is `false` only if the rule was false at all its ticks.
 3. The monitor never holds more values than the compiler declared, kept readings included.
 4. A part that is written twice is computed and stored once. A chain groups from the left, so
    `a and b` is a part of `a and b and c`, and not of `c and a and b`.
 5. The program that is printed is the program that was checked.
 6. A measure never drifts or overflows. However long a station has run, its verdict is the one that
    exact arithmetic gives on the full history.
+7. No alarm is lost: a rule that's true at any tick shows `true` in that period's row.
 
 ## Other rules
 - Each part of a rule is judged by itself. So `x > 1 or x <= 1` is unknown when x is missing.
@@ -33,6 +40,7 @@ None.
 - A mistake in either file stops the command before it prints any verdict.
 - Times are read to the microsecond, and printed in UTC. A leap second is read as the one after it,
   so a series that has both is refused.
+- `--every` is written as `--max-gap` is, so `1h30m` and `1.5h` work too. It's read to the microsecond.
 - `run` and `check` keep a queued verdict in a byte, where the C packs four into one. So the longest
   queue takes them 4 GB, however short the series. They reserve 8 bytes for each kept reading, and
   exit with 102 if the machine can't: the longest measure needs 34 GB.
