@@ -3,9 +3,11 @@ import cli
 import io
 import system
 import ./audit
+import ./bulletin
 import ./compiler { is_translation }
 import ./listing
 import ./parser
+import ./period { Period }
 import ./program { Program }
 import ./recording { Recording }
 import ./rulebook { Rulebook }
@@ -14,9 +16,9 @@ import ./timeline
 
 // Compiles rules about recent sensor history into monitors with fixed memory.
 type Command =
-  | compile(Compile)  // print the update program and its memory requirement
-  | check(Replay)     // print them, then check the monitor against direct evaluation
-  | run(Replay)       // print the monitor's verdicts on a recorded series, as CSV
+  | compile(Compile)   // print the update program and its memory requirement
+  | check(Replay)      // print them, then check the monitor against direct evaluation
+  | run(Replay, Rows)  // print the monitor's verdicts on a recorded series, as CSV
 
 data Compile {
   rules: cli.File,
@@ -29,9 +31,14 @@ data Replay {
   max_gap: Duration = 8784h,  // refuse rows further apart than this, as a clock's fault
 }
 
+data Rows {
+  period: Duration?,  // print a row for each period, such as 1h, saying whether each rule fired
+}
+
 Command is cli.Cli
 Compile is cli.Cli { rules as "RULES", c as "--c" }
 Replay is cli.Cli { rules as "RULES", series as "SERIES" }
+Rows is cli.Cli { period as "--every" }
 
 type BadInput { message: Text }
 
@@ -87,7 +94,8 @@ fn perform(command: Command) -> u8 {
   match command {
     :compile(options) => print_program(options)
     :check(replay) => return print_check(replay).exit_code()
-    :run(replay) => print_verdicts(replay)
+    :run(replay, Rows { period: none }) => print_verdicts(replay)
+    :run(replay, Rows { period: some(length) }) => print_bulletin(replay, length)
   }
 
   0
@@ -137,6 +145,12 @@ fn print_verdicts(replay: Replay) {
 
   book = read_rules(replay.rules)
   timeline.print(book, read_series(replay, book))
+}
+
+fn print_bulletin(replay: Replay, length: Duration) {
+  book = read_rules(replay.rules)
+  period = Period(length, book.tick_ms) catch e { fail BadInput { message: "--every {e.message}" } }
+  bulletin.print(book, read_series(replay, book), period)
 }
 
 fn print(text: Str) { io.with_stdout(add => add(text)) }

@@ -7,7 +7,7 @@ import ./recording { Recording }
 import ./rulebook { Rulebook }
 
 // Rows are printed in batches, since a proof can't follow a loop inside `io.with_stdout`.
-const batch_bytes = 65_536
+pub const batch_bytes = 65_536
 
 pub fn print(book: Rulebook, series: Recording) {
   proved require series.sensor_count == book.sensors.size
@@ -49,7 +49,7 @@ pub spec fn expected_row(book: Rulebook, series: Recording, tick: Int) -> [u8] {
   "{time.Timestamp.of(series.moment_at(tick))}".bytes + verdicts + ['\n']
 }
 
-fn header(book: Rulebook) -> Text {
+pub fn header(book: Rulebook) -> Text {
   claim result == expected_header(book)
 
   var text = "time"
@@ -78,7 +78,7 @@ fn add_row(edit text: Text, playback: Playback, book: Rulebook) {
   text.add("\n")
 }
 
-fn write(text: Str) {
+pub fn write(text: Str) {
   claim if succeeds { io.printed() == text.bytes }
 
   io.with_stdout(add => add(text))
