@@ -1,6 +1,7 @@
 // These tests run the real main on a simulated machine.
 import time
 import server/scenarios { CommandResult, run_command, write_file }
+import ./model { bulletin_text, random_sample, series_text }
 
 const sample_rules = """
   tick 1m
@@ -545,4 +546,33 @@ test "only run takes --every, and its help says so" with scenarios {
       expect run_command("{command} --every 1h") == refusal("unknown option --every (see --help)")
     }
   })
+}
+
+test "a bulletin agrees with the model, wherever its series starts" (seed: u32, minute: i16)
+    with scenarios {
+  sample = random_sample(seed)
+  minutes = [1, 2, 3, 5, 15, 45, 60, 1440][seed % 8]
+  first_second = 60 * Int(minute) + [0, 1, 59][seed % 3]
+  with_tool(() => {
+    write_file("rules", sample.rules)
+    write_file("series", series_text(sample.history, first_second))
+    expect run_command("run --every {minutes}m rules series")
+      == CommandResult { stdout: bulletin_text(sample, first_second, 60 * minutes) }
+  })
+}
+
+test "a period may be shorter than a second, and end with the last year" with scenarios {
+  series = """
+    time,x
+    9999-12-31T23:59:59.249999Z,0
+    9999-12-31T23:59:59.499999Z,0
+    9999-12-31T23:59:59.749999Z,0
+    9999-12-31T23:59:59.999999Z,9
+    """
+  expected = """
+    time,high
+    9999-12-31T23:59:59Z,false
+    9999-12-31T23:59:59.5Z,true
+    """
+  expect_bulletin("500ms", "tick 250ms sensor x rule high = x > 4", series, expected)
 }

@@ -37,16 +37,49 @@ pub fn random_sample(seed: u32) -> Sample {
   Sample { rules, history, verdicts }
 }
 
-// Reads the history back from CSV. A tick with no readings gets no row, except at either end.
+// Reads the history back from CSV.
 pub fn recorded(history: [Readings], book: Rulebook) -> Recording {
+  recording.read(series_text(history, first_second: 0), book, 1h)
+}
+
+// A tick with no readings gets no row, except at either end.
+pub fn series_text(history: [Readings], first_second: Int) -> Text {
   var text = "time,s0,s1,s2,s3"
   for tick, readings in history {
     if 0 < tick < history.size - 1 and readings.all(reading => reading is none) { continue }
     cells = readings.map(reading => if reading is some(level) { "{level}" } else { "" })
-    text += "\n{time.format(Moment.from_seconds(60 * tick))},{cells.join(",")}"
+    text += "\n{time.format(Moment.from_seconds(first_second + 60 * tick))},{cells.join(",")}"
   }
 
-  recording.read(text, book, 1h)
+  text
+}
+
+// What `run --every` prints. It walks the clock a second at a time, from the midnight before the
+// first row, and collects the verdicts of each period's ticks.
+pub fn bulletin_text(sample: Sample, first_second: Int, period_seconds: Int) -> Text {
+  last_second = first_second + 60 * (sample.verdicts.size - 1)
+  rules = sample.verdicts[0].size
+  var text = "time,{List.filled_by(rules, rule => "r{rule}").join(",")}\n"
+  midnight = first_second - first_second.floor_mod(86_400)
+  for start in midnight..=last_second by period_seconds {
+    if start + period_seconds <= first_second { continue }
+    var ticks = List<List<Verdict>>()
+    for second in start..start + period_seconds {
+      if (second - first_second) % 60 != 0 { continue }
+      ticks.push(
+        sample.verdicts.get((second - first_second) / 60) else List.filled(rules, Verdict.unknown)
+      )
+    }
+
+    cells = List.filled_by(rules, rule => cell_text(ticks.map(verdicts => verdicts[rule])))
+    text += "{time.Timestamp.of(Moment.from_seconds(start))},{cells.join(",")}\n"
+  }
+
+  text
+}
+
+fn cell_text(verdicts: [Verdict]) -> Text {
+  if verdicts.has(:yes) { "true" } else if verdicts.has(:unknown) { "unknown" } else { "false" }
 }
 
 // A rule's text, and its verdict at each tick: 0 for false, 1 for unknown and 2 for true.

@@ -28,7 +28,17 @@ rule calm = x < 100 ever since x > 100
 """)
 report = tremor("check", "rules", "series")
 assert "of 525,600 ticks" in report and report.endswith("Passed.\n"), report
-assert tremor("run", "rules", "series").count("\n") == 1 + 525_600
+ticks = tremor("run", "rules", "series").splitlines()
+assert len(ticks) == 1 + 525_600
+
+# The year starts and ends at midnight, so each period's row sums up that many of those rows.
+for minutes in [1, 60, 1440]:
+    expected = ticks[:1]
+    for first in range(1, len(ticks), minutes):
+        times, *columns = zip(*(row.split(",") for row in ticks[first:first + minutes]))
+        cells = [max(column, key=["false", "unknown", "true"].index) for column in columns]
+        expected.append(",".join([times[0], *cells]))
+    assert tremor("run", "--every", f"{minutes}m", "rules", "series").splitlines() == expected
 
 # Adding up these windows at each tick would take hours too. The levels repeat every three minutes,
 # so the two means are equal wherever both are known, unless one of them drifts.
