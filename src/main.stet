@@ -59,6 +59,8 @@ claim before audit.check(program, book, series) {
 
 claim before timeline.print(book, series) { was_parsed(book) and was_read(series) }
 
+claim before bulletin.print(book, series, _) { was_parsed(book) and was_read(series) }
+
 spec fn is_from_the_rules(program: Program, book: Rulebook) -> Bool {
   was_parsed(book) and is_translation(program, book)
 }
@@ -148,6 +150,12 @@ fn print_verdicts(replay: Replay) {
 }
 
 fn print_bulletin(replay: Replay, length: Duration) {
+  claim if succeeds {
+    any bulletin.print(book, series, period) returned _ {
+      period.length == length and io.printed() == bulletin.expected_table(book, series, period)
+    }
+  }
+
   book = read_rules(replay.rules)
   period = Period(length, book.tick_ms) catch e { fail BadInput { message: "--every {e.message}" } }
   bulletin.print(book, read_series(replay, book), period)

@@ -1,4 +1,5 @@
 // The periods of `run --every`, which follow the UTC clock from midnight.
+import time
 import ./rulebook { TickMs }
 
 pub type Period { pub readonly length: Duration, pub readonly tick_ms: TickMs }
@@ -25,4 +26,22 @@ pub fn Period.new(length: Duration, tick_ms: TickMs) -> Period {
 }
 
 // This counts from the start of 1970, but the length divides a day, so each midnight starts one.
-pub fn Period.start_of(self, moment: Moment) -> Moment { moment.round_down(@length) }
+pub fn Period.start_of(self, moment: Moment) -> Moment {
+  claim if moment.ms() >= time.min_millis { result.micros() == @start_micros(moment.micros()) }
+
+  moment.round_down(@length)
+}
+
+// The start of the period that holds a time. Both are in microseconds since 1970.
+pub spec fn Period.start_micros(self, micros: Int) -> Int {
+  claim @holds(result, micros) and result.floor_mod(@length.micros()) == 0
+
+  micros - micros.floor_mod(@length.micros())
+}
+
+pub spec fn Period.end_micros(self, micros: Int) -> Int { @start_micros(micros) + @length.micros() }
+
+// A period includes its start and excludes its end.
+pub spec fn Period.holds(self, start: Int, micros: Int) -> Bool {
+  start <= micros < start + @length.micros()
+}

@@ -25,6 +25,8 @@ pub type Recording {
   claim @silence.size == @sensor_count and every reading in @silence { reading is none }
   // The last row's time is a Moment, so working out a tick's time never reaches the clock's limit.
   claim @micros_at(@rows[@rows.size - 1].tick) <= 1 << 59
+  // Nor does rounding one down to the start of its day.
+  claim @start.ms() >= time.min_millis
 
 table Misplaced | message: Str {
   not_later     | "this time isn't later than the one before it"
@@ -33,6 +35,7 @@ table Misplaced | message: Str {
 }
 
 fn Recording.new(start: Moment, tick_ms: TickMs, take readings: Readings) -> Recording {
+  proved require start.ms() >= time.min_millis
   claim result.start == start and identical(result.rows, [Row { tick: 0, readings: old readings }])
 
   sensor_count = readings.size

@@ -1,0 +1,84 @@
+// What the bulletin has to say, in terms of the full history. Times are in microseconds since 1970.
+part of bulletin
+
+pub spec fn expected_table(book: Rulebook, series: Recording, period: Period) -> [u8] {
+  table_of(expected_starts(series, period), book, series, period)
+}
+
+// Each period from that of the series' first row to that of its last.
+spec fn expected_starts(series: Recording, period: Period) -> [Int] {
+  starts_until(period.end_micros(series.micros_at(series.last_tick())), series, period)
+}
+
+spec fn starts_until(end: Int, series: Recording, period: Period) -> [Int] {
+  decreases max(end - series.start.micros(), 0)
+
+  if end <= series.start.micros() { return [] }
+  start = end - period.length.micros()
+  starts_until(start, series, period) + [start]
+}
+
+spec fn table_of(starts: [Int], book: Rulebook, series: Recording, period: Period) -> [u8] {
+  start = starts.last() else return timeline.expected_header(book)
+  cells = book.rules.map(rule => expected_cell(book, series, period, start, rule.condition))
+  table_of(starts[..starts.size - 1], book, series, period) + expected_row(start, cells)
+}
+
+spec fn expected_row(start: Int, cells: [Verdict]) -> [u8] {
+  if not -(1 << 59) <= start <= 1 << 59 { return [] }
+  moment = Moment.checked_from_micros(start) else return []
+  "{time.Timestamp.of(moment)}".bytes + cells.flat_map(cell => [','] + cell.word.bytes) + ['\n']
+}
+
+// True if the rule was true at any of the period's ticks, and false if it was false at them all.
+spec fn expected_cell(
+  book: Rulebook,
+  series: Recording,
+  period: Period,
+  start: Int,
+  condition: Id,
+) -> Verdict {
+  ticks = series.last_tick() + 1
+  has_fired = any tick in 0..ticks {
+    period.holds(start, series.micros_at(tick))
+      and verdict_at(book, series, condition, tick) == :yes
+  }
+
+  stayed_false = every tick in 0..ticks {
+    if period.holds(start, series.micros_at(tick)) {
+      verdict_at(book, series, condition, tick) == :no
+    }
+  }
+
+  overhangs =
+    period.holds(start, series.micros_at(-1)) or period.holds(start, series.micros_at(ticks))
+  if has_fired { :yes } else if stayed_false and not overhangs { :no } else { :unknown }
+}
+
+spec fn verdict_at(book: Rulebook, series: Recording, condition: Id, tick: Int) -> Verdict {
+  book.verdict(condition, series.history(tick + 1))
+}
+
+// What a cell is once the ticks from `first` up to `end` have been added to it.
+spec fn cell_after(
+  initial: Verdict,
+  book: Rulebook,
+  series: Recording,
+  condition: Id,
+  first: Int,
+  end: Int,
+) -> Verdict {
+  claim (result == :yes)
+    == (initial == :yes
+      or any tick in first..end { verdict_at(book, series, condition, tick) == :yes })
+  claim (result == :no)
+    == (initial == :no
+      and every tick in first..end { verdict_at(book, series, condition, tick) == :no })
+  decreases max(end - first, 0)
+
+  if end <= first { return initial }
+  either(
+    cell_after(initial, book, series, condition, first, end - 1),
+    verdict_at(book, series, condition, end - 1),
+  )
+}
