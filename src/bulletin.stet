@@ -5,7 +5,8 @@ import io
 import time
 import ./compiler { is_translation }
 import ./period { Period }
-import ./playback { Playback, matches_the_full_history }
+import ./playback { Playback, could_have_happened, history_is_refined, matches_the_full_history }
+import ./reading { Readings }
 import ./recording { Recording }
 import ./rulebook { Id, Rulebook }
 import ./timeline

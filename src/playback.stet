@@ -99,8 +99,27 @@ pub proof fn gaps_decide_nothing(
     or playback.verdict(rule) == book.verdict(book.rules[rule].condition, truth)
 
   matches_the_full_history(playback, book, rule)
-  history_has_each_tick(playback.series, playback.ticks)
-  past_is_refined(book, book.rules[rule].condition, playback.monitor.history, truth)
+  history_is_refined(playback.series, playback.ticks, book, rule, truth)
+}
+
+// The same goes for the verdict of the full history, after any number of ticks.
+pub proof fn history_is_refined(
+  series: Recording,
+  ticks: Int,
+  book: Rulebook,
+  rule: Size,
+  truth: [Readings],
+) {
+  spec verdict = book.verdict(book.rules[rule].condition, series.history(ticks))
+
+  require rule < book.rules.size,
+    ticks >= 0,
+    could_have_happened(truth, series, ticks, book.sensors)
+
+  claim verdict == :unknown or verdict == book.verdict(book.rules[rule].condition, truth)
+
+  history_has_each_tick(series, ticks)
+  past_is_refined(book, book.rules[rule].condition, series.history(ticks), truth)
 }
 
 // `truth` has every reading that was recorded in the first `ticks` ticks, and ends with them. It

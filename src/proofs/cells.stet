@@ -11,6 +11,10 @@ spec fn expected_starts(series: Recording, period: Period) -> [Int] {
 }
 
 spec fn starts_until(end: Int, series: Recording, period: Period) -> [Int] {
+  claim every start in result {
+    series.start.micros() < start + period.length.micros() <= end
+  }
+
   decreases max(end - series.start.micros(), 0)
 
   if end <= series.start.micros() { return [] }
@@ -81,4 +85,66 @@ spec fn cell_after(
     cell_after(initial, book, series, condition, first, end - 1),
     verdict_at(book, series, condition, end - 1),
   )
+}
+
+pub proof fn no_alarm_is_lost(
+  book: Rulebook,
+  series: Recording,
+  period: Period,
+  rule: Size,
+  tick: Size,
+) {
+  spec start = period.start_micros(series.micros_at(tick))
+
+  require rule < book.rules.size, tick <= series.last_tick()
+  require verdict_at(book, series, book.rules[rule].condition, tick) == :yes
+
+  // The tick's period has a row, which says true.
+  claim expected_starts(series, period).has(start)
+  claim expected_cell(book, series, period, start, book.rules[rule].condition) == :yes
+
+  no_period_is_left_out(
+    period.end_micros(series.micros_at(series.last_tick())),
+    series,
+    period,
+    start,
+  )
+}
+
+proof fn no_period_is_left_out(end: Int, series: Recording, period: Period, start: Int) {
+  spec length = period.length.micros()
+
+  require start.floor_mod(length) == 0, end.floor_mod(length) == 0
+  require series.start.micros() - length < start < end
+  decreases end - start
+
+  claim starts_until(end, series, period).has(start)
+
+  if start < end - length { no_period_is_left_out(end - length, series, period, start) }
+}
+
+// `tick` is any of the period's ticks, even one that's before the first row or after the last.
+pub proof fn no_gap_is_reported_as_quiet(
+  book: Rulebook,
+  series: Recording,
+  period: Period,
+  start: Int,
+  rule: Size,
+  tick: Int,
+  truth: [Readings],
+) {
+  require rule < book.rules.size, expected_starts(series, period).has(start)
+  require expected_cell(book, series, period, start, book.rules[rule].condition) == :no
+  require period.holds(start, series.micros_at(tick))
+
+  // A cell says false only if the series reaches that tick, and the rule was false at it whatever
+  // the missing and out-of-range readings had been.
+  claim 0 <= tick <= series.last_tick()
+  claim if could_have_happened(truth, series, tick + 1, book.sensors) {
+    book.verdict(book.rules[rule].condition, truth) == :no
+  }
+
+  if could_have_happened(truth, series, tick + 1, book.sensors) {
+    history_is_refined(series, tick + 1, book, rule, truth)
+  }
 }
