@@ -40,7 +40,7 @@
 - A mistake in either file stops the command before it prints any verdict.
 - Times are read to the microsecond, and printed in UTC. A leap second is read as the one after it,
   so a series that has both is refused.
-- `--every` is written as `--max-gap` is, so `1h30m` and `1.5h` work too. It's read to the microsecond.
+- `--every` is written as `--max-gap` is, so `1h30m` and `1.5h` work too.
 - `run` and `check` keep a queued verdict in a byte, where the C packs four into one. So the longest
   queue takes them 4 GB, however short the series. They reserve 8 bytes for each kept reading, and
   exit with 102 if the machine can't: the longest measure needs 34 GB.

@@ -9,6 +9,7 @@ or unknown.
     tmp/main compile examples/katla.rules                     # the program and its memory
     tmp/main check examples/katla.rules examples/katla.csv    # those, then a check of them
     tmp/main run examples/katla.rules examples/katla.csv      # each tick's verdicts, as CSV
+    tmp/main run --every 1h examples/katla.rules examples/katla.csv    # or each hour's
     tmp/main compile --c examples/katla.rules                 # the program as C11, for a station
 
 `check` compares the monitor with direct evaluation of the full history, at every tick. The exit
@@ -107,6 +108,32 @@ a whole one. `0.9e2` may then be read as `0.9`, and count as quiet.
 `check` keeps the full history. For the example's rules on a year of 10-second readings, it takes
 about 2 seconds and 300 MB. A tick with no row takes about as long as any other, but an outage's
 length costs no memory.
+
+## One row for each period
+
+`run --every 1h` prints a row for each hour in place of one for each tick, under the same header. The
+length, such as `30s`, `10m`, `1h` or `1d`, has to be positive, be a whole number of ticks, and divide
+a day evenly. Any other exits with 2 before any output. `check` and `compile` don't take the option.
+
+Periods follow the UTC clock from midnight, and each includes its start and excludes its end. Ticks
+needn't fall on a start. There's a row for every period from that of the series' first row to that of
+its last, and its time is the period's start. With `--every 30m`, the example gives:
+
+    time,unrest,onset,pulsing,alarm
+    2027-01-07T03:00:00Z,unknown,true,unknown,false
+    2027-01-07T03:30:00Z,true,true,true,true
+    2027-01-07T04:00:00Z,true,false,unknown,unknown
+    2027-01-07T04:30:00Z,unknown,unknown,unknown,unknown
+
+The rules are still judged at every tick, and windows, measures and `since` reach across periods. A
+cell says whether its rule fired:
+
+- `true` if the rule was true at any of the period's ticks.
+- `false` if it was false at all of them.
+- `unknown` otherwise, since it may have fired unseen. **An outage isn't reported as a quiet hour.**
+
+A period's ticks before the first row or after the last count as unknown. So a period that the series
+only partly covers is never `false`, like the last above, where the series ends at 04:39.
 
 ## The update program
 
@@ -214,8 +241,8 @@ history, with src/windows.stet, src/measure.stet and src/inequality.stet.
 - No step appears twice in a program.
 
 **Commands** (src/timeline.stet, src/audit.stet and src/main.stet)
-- If `run` succeeds, its table is exactly a header, and then each tick's time with the verdicts of
-  the full history. Reading a series and printing that table never panic.
+- If `run` succeeds without `--every`, its table is exactly a header, and then each tick's time with
+  the verdicts of the full history. Reading a series and printing that table never panic.
 - `check` compares every rule at every tick with the verdict of the full history, and passes just
   when none differs. A compiled program always passes. The exit code that `check` chooses is 0 just
   when it has passed.
@@ -223,6 +250,14 @@ history, with src/windows.stet, src/measure.stet and src/inequality.stet.
   `check` runs the same program that it listed. That their text describes it is only tested.
 - If `compile` succeeds, it has printed exactly that text. Making it never panics, unless the total
   of its memory overflows 64 bits.
+
+**Periods** (src/period.stet, src/bulletin.stet and src/proofs/cells.stet)
+- A length is accepted just when it's positive, is a whole number of ticks and divides a day.
+- If `run --every` succeeds, its table is exactly the header, and then each period's start and cells,
+  as described above, from the verdicts of the full history. Printing it never panics.
+- No alarm is lost. If a rule is true at any tick, that tick's period has a row, which says `true`.
+- A cell says `false` only if the series reaches all of the period's ticks, and the rule was false at
+  each of them whatever the missing and out-of-range readings had been.
 
 ## What's only tested
 

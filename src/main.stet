@@ -32,7 +32,10 @@ data Replay {
 }
 
 data Rows {
-  period: Duration?,  // print a row for each period, such as 1h, saying whether each rule fired
+  // print a row for each period, such as 1h, counted from midnight UTC
+  // a rule reads true if any tick did, false if all did, and else unknown
+  // TIME has to be a whole number of ticks, and divide a day evenly
+  period: Duration?,
 }
 
 Command is cli.Cli
