@@ -212,21 +212,27 @@ readings.
 
 ## What's proved
 
-The proofs start from the parsed rules, and from the time and the levels that were read from each
-row. They assume that memory doesn't run out. src/rulebook.stet defines the verdict of the full
-history, with src/windows.stet, src/measure.stet and src/inequality.stet.
+"The full history" means the rules as they were written, judged on every reading so far.
+src/rulebook.stet defines its verdict, with src/windows.stet, src/measure.stet and
+src/inequality.stet. All of the proofs have these limits:
+
+- They're about the monitor that `run` and `check` use. **The C for a station is only tested.**
+- They start from the rules, times and readings that were read from the two files. That those are
+  read correctly is only tested.
+- They take a sensor's real value to be within its range. If it isn't, a measure can be wrongly true
+  or false, and so can a period's cell.
+- They assume that memory doesn't run out.
 
 **Verdicts** (src/playback.stet, which both `run` and `check` use)
 - At every tick, the compiled monitor gives the same verdict as the full history.
 - A missing or out-of-range reading never counts as a quiet one. If the monitor says true or false,
-  that's the verdict whatever those readings and absent rows had held, and whatever came before the
-  first, so long as it was within the sensor's range.
+  no values for those readings, for absent rows or for the time before the first row would change it.
 - A measure never drifts or overflows. After any number of ticks, its verdict is the one that exact
-  arithmetic gives on the rounded readings. Rounding is proved to stay in the range, but that it
-  finds the nearest step is only tested.
-- The monitor gets every tick from the first row to the last, once and in order. A row's time is
-  accepted just when it's later than the last by whole ticks, and within `--max-gap`. The row is
-  then played at exactly that time (src/recording.stet).
+  arithmetic gives on the rounded readings. Rounding stays in the range. That it finds the nearest
+  step is only tested.
+- The monitor gets every tick from the first row to the last, once and in order.
+- A row's time is accepted just when it's a whole number of ticks after the row before, and within
+  `--max-gap` of it. The row counts at exactly that time (src/recording.stet).
 
 **Memory** (src/monitor.stet)
 - The monitor always holds exactly as many values as the compiler declared. A queue is counted by
@@ -234,30 +240,31 @@ history, with src/windows.stet, src/measure.stet and src/inequality.stet.
   its two numbers. A tick never allocates memory.
 
 **Compiling** (src/parser.stet and src/compiler.stet)
-- The parser never panics, unless it runs out of stack. That its limit on nesting prevents that is
-  only tested.
-- Whatever it accepts compiles. The compiler finishes with no panic, with each step wired to earlier
-  steps of the right kinds, and each timer and queue long enough for the windows that read it.
+- Parsing rules never crashes, unless the stack runs out. The limit on nesting guards against
+  that, and is only tested.
+- Any rules that are accepted compile, with no crash. Each step reads only earlier steps of the right
+  kinds, and each timer and queue is long enough for the windows that read it.
 - No step appears twice in a program.
 
 **Commands** (src/timeline.stet, src/audit.stet and src/main.stet)
 - If `run` succeeds without `--every`, its table is exactly a header, and then each tick's time with
-  the verdicts of the full history. Reading a series and printing that table never panic.
+  the verdicts of the full history. Parsing a series and printing that table never crash.
 - `check` compares every rule at every tick with the verdict of the full history, and passes just
   when none differs. A compiled program always passes. The exit code that `check` chooses is 0 just
   when it has passed.
 - The listing and the C are made from a program with the verdicts of the rules that were read, and
   `check` runs the same program that it listed. That their text describes it is only tested.
-- If `compile` succeeds, it has printed exactly that text. Making it never panics, unless the total
+- If `compile` succeeds, it has printed exactly that text. Making it never crashes, unless the total
   of its memory overflows 64 bits.
 
 **Periods** (src/period.stet, src/bulletin.stet and src/proofs/cells.stet)
 - A length is accepted just when it's positive, is a whole number of ticks and divides a day.
 - If `run --every` succeeds, its table is exactly the header, and then each period's start and cells,
-  as described above, from the verdicts of the full history. Printing it never panics.
+  as described above, from the verdicts of the full history. Printing it never crashes.
 - No alarm is lost. If a rule is true at any tick, that tick's period has a row, which says `true`.
-- A cell says `false` only if the series reaches all of the period's ticks, and the rule was false at
-  each of them whatever the missing and out-of-range readings had been.
+- A cell says `false` only if the series covers the whole period, and the rule was false at each of
+  its ticks. No values within the sensors' ranges, in place of the missing and out-of-range readings,
+  would change that.
 
 ## What's only tested
 
@@ -284,5 +291,5 @@ history, with src/windows.stet, src/measure.stet and src/inequality.stet.
 - **The command line:** that its commands, files and options reach the proved code, and that the
   program exits with the right codes.
 - **The wording** of messages, times and `check`'s report, and that report's tallies.
-- **That `check`'s comparison never panics,** and that an outage's length costs it no memory.
+- **That `check`'s comparison never crashes,** and that an outage's length costs it no memory.
 - **That a tick's work doesn't grow with a window's length,** on a year with windows of 180 days.
