@@ -37,3 +37,41 @@ rules have `tick 1m`, and each series starts at 03:00.
    reads `unknown` under `--every 1d`, just as a whole day's outage does. The ticket asks for `false`,
    but SPEC.md supports `unknown`. On a real station, few days may ever read `false`. This bears on
    both open questions in NOTES.md.
+
+## 2027-01-08, at 50c6768
+
+**No bug was found.** This review looked where the one above didn't. Its five cases are still open.
+
+### What was tried
+- 6,000 comparisons of measures, drawn at and around README.md's limits. Just the 1,929 within them
+  were accepted. On those, with readings at ties, at a range's ends and one float to either side,
+  `run` and the built C agreed with exact fractions, and `check` passed.
+- The built C for 4.39 billion ticks, with the longest queue, counter, timer, mean and change. Every
+  verdict was right, also after the cursors wrapped.
+- NaN and infinite readings in the C under 14 sets of gcc's flags, such as
+  `-funsafe-math-optimizations`, which gets past the guard against fast math. All stayed unknown.
+- The example's series cut at every byte, started late, and with stretches of rows removed, with and
+  without `--every`. No `true` or `false` differed from the whole series'.
+- A series replaced or emptied while it's being read, links, odd file names and a closed output.
+- About 100 slips and odd spellings in rules, cells, times and options, such as decimal commas,
+  `1 < y < 2`, `for 1h 30m`, Latin-1 and UTF-16. Each was read rightly or refused with 2.
+- Plain `run` against the build from before `--every`: the same output, and no more instructions.
+- `check` with means of 20 seconds to 180 days, which all took about the same time.
+
+### For the owner to decide
+None of these gives a wrong verdict.
+
+1. **`check` gets slow with many means on a long series.** Take a year of 10-second readings from 20
+   sensors, each with `x > 4.5 for 10m once since x < 1 for 5m` and `mean(x, 10m) > 2.5 * mean(x, 1h)`.
+   `run` takes 5 s or less. `check` takes 49 s on constant readings, 68 s on drifting ones and about
+   110 s on noise, with up to 3.4 GB. On the drifting ones, one sensor's rules take only 1.5 s. This
+   came nearest to a bug, but the file is about 360 MB, and no speed is promised. Is it fast enough?
+2. **`check` passes a series that has no readings.** Give the example's rules two rows, at 03:00 and
+   04:00, with every cell blank. It says `Passed.` and exits with 0, having compared only unknowns.
+   The tallies show that, but a script wouldn't see it. A series with no rows is refused. Should this
+   one be too?
+3. **`run` holds the whole series in memory,** though README.md only says so of `check`. A year of
+   1-second readings from three sensors takes 3 GB under `--every 1d`, and 5.6 GB in `check`.
+4. **A name can't have a combining accent,** though NOTES.md says "any letters". `sensor órói` is
+   refused if each ó is an o and then U+0301, as pasted text can have it. The message is "expected an
+   operator, or `sensor`, `let` or `rule`", for a line that looks just like one that works.
