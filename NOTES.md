@@ -1,12 +1,7 @@
 # Notes
 
 ## Open questions
-1. May the bulletin have `unknown` cells? The ticket for `--every` asks for `false` in a period in
-   which a rule didn't fire. But if no tick was true and one was unknown, the rule may have fired, and
-   `false` would report an outage as a quiet hour. Rule 2 forbids that, so such a cell reads `unknown`.
-2. Is that right for a period that the series only partly covers? Its ticks before the first row or
-   after the last have no readings, so they count as unknown too. A series that ends at noon gives
-   that day `true` or `unknown`, and never `false`.
+None.
 
 ## Rules that must always hold
 1. At every tick, the monitor gives the same true, false or unknown verdict as the full history.
