@@ -576,3 +576,26 @@ test "a period may be shorter than a second, and end with the last year" with sc
     """
   expect_bulletin("500ms", "tick 250ms sensor x rule high = x > 4", series, expected)
 }
+
+const high_rules = "tick 1m\nsensor x\nrule high = x > 4.5\n"
+
+// Every command that reads a series.
+const replays: List<Text> = [
+  "run rules series",
+  "run --every 2m rules series",
+  "check rules series",
+]
+
+fn cut_off_at(line: Int) -> CommandResult {
+  refusal(
+    "series:{line}: this line has no line end, so the series may have been cut off; if it's whole, add a line end"
+  )
+}
+
+test "a series that's cut off in its last cell is refused" with scenarios {
+  with_tool(() => {
+    write_file("rules", high_rules)
+    write_file("series", "time,x\n2027-01-07T03:00:00Z,0\n2027-01-07T03:01:00Z,1")
+    for command in replays { expect run_command(command) == cut_off_at(3) }
+  })
+}
