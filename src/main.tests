@@ -599,3 +599,34 @@ test "a series that's cut off in its last cell is refused" with scenarios {
     for command in replays { expect run_command(command) == cut_off_at(3) }
   })
 }
+
+test "wherever a series is cut, it's refused or has the whole series' verdicts" (
+  rows: List<(i8, u8)>,
+  has_cr_lf: Bool,
+  position: u16,
+) with scenarios {
+  end = if has_cr_lf { "\r\n" } else { "\n" }
+  var whole = "time,staður,x{end}"
+  for minute, (level, form) in rows {
+    cell = ["{level}", "0.{level.abs()}e2", "\"{level}\"", "NA"][form % 4]
+    blank_line = if form % 5 == 0 { end } else { "" }
+    whole += "{blank_line}{time.format(Moment.from_seconds(60 * minute))},Mýrdalsjökull,{cell}{end}"
+  }
+
+  kept = whole.bytes[..1 + Int(position) % whole.size]
+  with_tool(() => {
+    write_file("rules", high_rules)
+    write_file("series", whole)
+    table = run_command("run rules series").stdout
+    write_file("series", kept)
+    cut = run_command("run rules series")
+    rows_kept = kept.count(byte => byte == 'Z')
+    if not kept.ends_with("\n") {
+      expect cut == cut_off_at(kept.split('\n').count())
+    } else if rows_kept == 0 {
+      expect cut == refusal("series:1: there are no rows below the header")
+    } else {
+      expect cut == CommandResult { stdout: "{table.lines()[..=rows_kept].join("\n")}\n" }
+    }
+  })
+}
