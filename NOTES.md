@@ -15,6 +15,7 @@ None.
 6. A measure never drifts or overflows. However long a station has run, its verdict is the one that
    exact arithmetic gives on the full history.
 7. No alarm is lost: a rule that's true at any tick shows `true` in that period's row.
+8. Each line of readings in an accepted series counts whole, at its own time.
 
 ## Other rules
 - Each part of a rule is judged by itself. So `x > 1 or x <= 1` is unknown when x is missing.
@@ -31,6 +32,7 @@ None.
 - A comparison of measures that's beyond the limits is refused even in a `let` that no rule uses.
 - The C refuses to build with `-ffast-math` or `-Ofast`, which would drop its test for NaN.
 - A series needs at least one row, and a column for every declared sensor. Other columns are ignored.
+- A series with no last line end is refused for that, whatever else is wrong with its lines.
 - A row that's off the ticks, repeated or out of order is refused, and never moved to a near tick.
 - A mistake in either file stops the command before it prints any verdict.
 - Times are read to the microsecond, and printed in UTC. A leap second is read as the one after it,

@@ -102,8 +102,9 @@ Rows are in order, and a whole number of ticks apart. A cell that's blank, `NA` 
 reading, and so is every reading of a tick that has no row. Rows more than 366 days apart are refused
 as a clock's fault, unless you raise `--max-gap`, as in `--max-gap 20000h`.
 
-The last line needs no line end, so a series that was cut off inside its last cell can't be told from
-a whole one. `0.9e2` may then be read as `0.9`, and count as quiet.
+**The last line needs a line end.** A series without one is refused, since it may have been cut off,
+and what's left of `12.5` could count as a quiet `1`. If it's whole, add the line end. A rules file
+needs none.
 
 `check` keeps the full history. For the example's rules on a year of 10-second readings, it takes
 about 2 seconds and 300 MB. A tick with no row takes about as long as any other, but an outage's

@@ -174,8 +174,13 @@ fn read_rules(file: cli.File) -> Rulebook {
 }
 
 fn read_series(replay: Replay, book: Rulebook) -> Recording {
-  text = io.read_text(replay.series.path())
-  recording.read(text, book, replay.max_gap) catch e {
-    fail BadInput { message: "{replay.series.text()}:{e.line}: {e.message}" }
+  bytes = io.read(replay.series.path())
+  recording.read(bytes, book, replay.max_gap) catch e {
+    match e {
+      recording.NotUtf8(_) => fail io.error(replay.series.path(), :not_utf8)
+      recording.Mistake(mistake) => fail BadInput {
+        message: "{replay.series.text()}:{mistake.line}: {mistake.message}",
+      }
+    }
   }
 }

@@ -24,7 +24,7 @@ fn with_tool(scene: fn()) {
   scenarios.run(
     main,
     autostart: false,
-    files: [("rules", sample_rules), ("series", sample_series)],
+    files: [("rules", sample_rules), ("series", "{sample_series}\n")],
     scene,
   )
 }
@@ -69,7 +69,7 @@ test "a long outage is unknown to its end, over several batches of output" with 
   stamps = List.filled_by(4000, minute => "{time.Timestamp.of(Moment.from_seconds(60 * minute))}")
   rows = stamps.map(stamp => "{stamp},unknown,unknown\n")
   with_tool(() => {
-    write_file("series", "time,tremor\n{stamps[0]},0\n{stamps[3999]},0")
+    write_file("series", "time,tremor\n{stamps[0]},0\n{stamps[3999]},0\n")
     expect run_command("run rules series")
       == CommandResult { stdout: "time,quiet_spell,unrest\n{rows.join("")}" }
   })
@@ -89,9 +89,9 @@ test "bad input is refused before any verdict is printed" with scenarios {
 test "by default, rows more than 366 days apart are refused" with scenarios {
   with_tool(() => {
     write_file("rules", "tick 1d sensor x rule r = x < 1")
-    write_file("series", "time,x\n2027-01-01T00:00:00Z,0\n2028-01-02T00:00:00Z,0")
+    write_file("series", "time,x\n2027-01-01T00:00:00Z,0\n2028-01-02T00:00:00Z,0\n")
     expect run_command("check rules series").exit_code == 0
-    write_file("series", "time,x\n2027-01-01T00:00:00Z,0\n2028-01-03T00:00:00Z,0")
+    write_file("series", "time,x\n2027-01-01T00:00:00Z,0\n2028-01-03T00:00:00Z,0\n")
     expect run_command("check rules series") == refusal(
       "series:3: this time is far from the one before it; if that's right, raise --max-gap"
     )
@@ -113,7 +113,7 @@ test "README.md's example passes its check" with scenarios {
 fn expect_verdicts(rules: Str, series: Str, expected: Str) {
   with_tool(() => {
     write_file("rules", rules)
-    write_file("series", series)
+    write_file("series", "{series}\n")
     expect run_command("run rules series") == CommandResult { stdout: "{expected}\n" }
     expect run_command("check rules series").exit_code == 0
   })
@@ -324,7 +324,7 @@ test "a measure of a sensor with no range is refused" with scenarios {
 fn expect_bulletin(length: Str, rules: Str, series: Str, expected: Str) {
   with_tool(() => {
     write_file("rules", rules)
-    write_file("series", series)
+    write_file("series", "{series}\n")
     expect run_command("run --every {length} rules series")
       == CommandResult { stdout: "{expected}\n" }
   })
@@ -628,5 +628,15 @@ test "wherever a series is cut, it's refused or has the whole series' verdicts" 
     } else {
       expect cut == CommandResult { stdout: "{table.lines()[..=rows_kept].join("\n")}\n" }
     }
+  })
+}
+
+test "a cut inside a character isn't taken for another encoding, or the reverse" with scenarios {
+  with_tool(() => {
+    write_file("series", "time,tremor,note\n2027-01-07T03:00:00Z,0,ó".bytes[..41])
+    expect run_command("run rules series") == cut_off_at(2)
+    utf16 = concat([[0xff, 0xfe], "time\n".bytes.flat_map(byte => [byte, 0])])
+    write_file("series", utf16)
+    expect run_command("run rules series") == refusal("\"series\": it isn't UTF-8 text")
   })
 }

@@ -44,11 +44,11 @@ pub fn recorded(history: [Readings], book: Rulebook) -> Recording {
 
 // A tick with no readings gets no row, except at either end.
 pub fn series_text(history: [Readings], first_second: Int) -> Text {
-  var text = "time,s0,s1,s2,s3"
+  var text = "time,s0,s1,s2,s3\n"
   for tick, readings in history {
     if 0 < tick < history.size - 1 and readings.all(reading => reading is none) { continue }
     cells = readings.map(reading => if reading is some(level) { "{level}" } else { "" })
-    text += "\n{time.format(Moment.from_seconds(first_second + 60 * tick))},{cells.join(",")}"
+    text += "{time.format(Moment.from_seconds(first_second + 60 * tick))},{cells.join(",")}\n"
   }
 
   text

@@ -5,6 +5,7 @@ import ./reading { Level, Readings }
 import ./rulebook { Rulebook, TickMs }
 
 pub data Mistake { line: Int, message: Text }
+pub data NotUtf8 {}
 
 // `tick` counts from the first row.
 pub data Row { tick: Size, readings: Readings }
@@ -91,10 +92,21 @@ pub spec fn Recording.readings_at(self, tick: Int) -> Readings {
   if @rows.find_where(row => row.tick == tick) is some(at) { @rows[at].readings } else { @silence }
 }
 
-pub fn read(text: Str, book: Rulebook, max_gap: Duration) -> Recording {
+pub fn read(bytes: [u8], book: Rulebook, max_gap: Duration) -> Recording {
   claim never panics
   claim if succeeds {
     result.tick_ms == book.tick_ms and result.sensor_count == book.sensors.size
+  }
+
+  // A cut can fall inside a character, which says nothing about the encoding.
+  text = bytes.trim_partial_char().utf8() else fail NotUtf8 {}
+
+  // What's left of a cell that was cut may read as another level, so no such line is trusted.
+  if bytes.last() is some(last) and last != '\n' {
+    fail Mistake {
+      line: 1 + text.count("\n"),
+      message: "this line has no line end, so the series may have been cut off; if it's whole, add a line end",
+    }
   }
 
   read_rows(text, book, max_gap) catch csv.ParseError(e) {

@@ -5,7 +5,7 @@ import ./playback { Playback }
 // Lists each tick as its second and its readings of x and y, or else gives the mistake.
 fn ticks(text: Str, tick: Str = "10s") -> Text {
   book = parser.parse("tick {tick} sensor x, y rule r = x > 0")
-  recording = read(text, book, 1m) catch e { return "{e.line}: {e.message}" }
+  recording = read(text, book, 1m) catch Mistake(e) { return "{e.line}: {e.message}" }
   var playback = Playback(compiler.compile(book), recording), parts = List<Text>()
   while playback.advance() {
     levels =
@@ -23,18 +23,18 @@ test "columns are found by name, and others are ignored" {
 }
 
 test "blank cells, NA, NaN and absent rows are missing readings" {
-  expect ticks("time,x,y\n{at(0)},,1\n{at(10)},NA,NaN\n\n{at(40)},0,0")
+  expect ticks("time,x,y\n{at(0)},,1\n{at(10)},NA,NaN\n\n{at(40)},0,0\n")
     == "0s - 1, 10s - -, 20s - -, 30s - -, 40s 0 0"
 }
 
 test "times may have offsets and fractions" {
-  expect ticks("time,x,y\n{at(0)},1,1\n1970-01-01T01:00:00.5+01:00,2,2", "250ms")
+  expect ticks("time,x,y\n{at(0)},1,1\n1970-01-01T01:00:00.5+01:00,2,2\n", "250ms")
     == "0s 1 1, 0s - -, 0s 2 2"
 }
 
 test "a time is read to the microsecond, and a leap second as the one after it" {
-  expect ticks("time,x,y\n{at(0)},1,1\n1970-01-01T00:00:10.0000009Z,2,2") == "0s 1 1, 10s 2 2"
-  expect ticks("time,x,y\n1972-06-30T23:59:50Z,1,1\n1972-06-30T23:59:60Z,2,2")
+  expect ticks("time,x,y\n{at(0)},1,1\n1970-01-01T00:00:10.0000009Z,2,2\n") == "0s 1 1, 10s 2 2"
+  expect ticks("time,x,y\n1972-06-30T23:59:50Z,1,1\n1972-06-30T23:59:60Z,2,2\n")
     == "78796790s 1 1, 78796800s 2 2"
 }
 
@@ -63,11 +63,11 @@ test "each tick has its own row's cells, or else no readings" (
     second += 10 * (absences + 1)
   }
 
-  expect ticks("{text}8,{at(second)},7") == "{expected}{second}s 7 8"
+  expect ticks("{text}8,{at(second)},7\n") == "{expected}{second}s 7 8"
 }
 
 test "the longest tick doesn't overflow the clock" {
-  expect ticks("time,x,y\n{at(9)},1,1", "1152921504606846ms") == "9s 1 1"
+  expect ticks("time,x,y\n{at(9)},1,1\n", "1152921504606846ms") == "9s 1 1"
 }
 
 test "a mistake in a row" {
@@ -97,7 +97,7 @@ test "a mistake in the header" {
 }
 
 test "each sensor may have a flag column of the same name" {
-  expect ticks("time,x,flag,y,flag\n{at(0)},1,ok,2,ok") == "0s 1 2"
+  expect ticks("time,x,flag,y,flag\n{at(0)},1,ok,2,ok\n") == "0s 1 2"
 }
 
 type Heading = time | x | y | flag | note
@@ -112,15 +112,15 @@ test "a header is accepted just when it has the time and each sensor once" (
     cells.insert(column, "9")
     text = "{headings.map(each => each.name).join(", ")}\n{cells.join(",")}"
     if headings.count(each => each is :time | :x | :y) > 3 {
-      expect ticks(text) == "1: {csv.ErrorKind.duplicate_column.message()}"
+      expect ticks("{text}\n") == "1: {csv.ErrorKind.duplicate_column.message()}"
       continue
     }
 
-    expect ticks(text) == "0s 1 2"
+    expect ticks("{text}\n") == "0s 1 2"
 
     // A cell too few or too many could put a level under the wrong name.
     for uneven in [text.cut_last(',').0, "{text},9"] {
-      expect ticks(uneven) == "2: {csv.ErrorKind.wrong_cell_count.message()}"
+      expect ticks("{uneven}\n") == "2: {csv.ErrorKind.wrong_cell_count.message()}"
     }
   }
 }
