@@ -640,3 +640,37 @@ test "a cut inside a character isn't taken for another encoding, or the reverse"
     expect run_command("run rules series") == refusal("\"series\": it isn't UTF-8 text")
   })
 }
+
+test "ditto marks don't join two rows into one" with scenarios {
+  series = """
+    time,note,x
+    2027-01-07T03:00:00Z,windy,0
+    2027-01-07T03:01:00Z,",9
+    2027-01-07T03:02:00Z,",0
+    2027-01-07T03:03:00Z,,0
+    """
+  with_tool(() => {
+    write_file("rules", high_rules)
+    write_file("series", "{series}\n")
+    for command in replays {
+      expect run_command(command)
+        == refusal("series:3: a quoted cell runs over the line end, but a row has to be one line")
+    }
+  })
+}
+
+test "quoted cells work within a line, and a rules file needs no last line end" with scenarios {
+  series = """
+    time,note,x\r
+    2027-01-07T03:00:00Z,"windy, wet",0\r
+    2027-01-07T03:01:00Z,"\"\"",9\r
+    2027-01-07T03:02:00Z,"\"\"","12.5"\r
+    """
+  expected = """
+    time,high
+    2027-01-07T03:00:00Z,false
+    2027-01-07T03:01:00Z,true
+    2027-01-07T03:02:00Z,true
+    """
+  expect_verdicts(high_rules.trim(), series, expected)
+}
