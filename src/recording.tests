@@ -124,3 +124,41 @@ test "a header is accepted just when it has the time and each sensor once" (
     }
   }
 }
+
+table Note     | text: Str      | is_whole: Bool {
+  plain        | "windy"        | true
+  with_a_comma | `"windy, wet"` | true
+  quoted_ditto | `""""`         | true
+  ditto        | `"`            | false
+  opened       | `"windy`       | false
+  closed       | `wet"`         | false
+}
+
+// The first line is the header. Each has two notes, and may have a blank line above it.
+test "each line counts at its own time, or the first with a stray quote is refused" (
+  header: (Note, Note, Bool),
+  rows: List<(Note, Note, Bool)>,
+  has_cr_lf: Bool,
+) {
+  end = if has_cr_lf { "\r\n" } else { "\n" }
+  var text = "", expected = List<Text>(), first_stray: Int? = none
+  for number, (first, second, is_spaced) in [header] + rows + [(Note.plain, Note.plain, false)] {
+    if is_spaced { text += end }
+    if first_stray is none and not (first.is_whole and second.is_whole) {
+      first_stray = 1 + text.count("\n")
+    }
+
+    if number == 0 {
+      text += "time,{first.text},x,y,{second.text}{end}"
+    } else {
+      text += "{at(10 * number)},{first.text},{number},-{number},{second.text}{end}"
+      expected.push("{10 * number}s {number} -{number}")
+    }
+  }
+
+  if first_stray is some(line) {
+    expect ticks(text).starts_with("{line}: ")
+  } else {
+    expect ticks(text) == expected.join(", ")
+  }
+}
