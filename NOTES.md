@@ -23,7 +23,7 @@ None.
 - A tick is at most about 36,000 years.
 - Parentheses nest fewer than 500 deep.
 - Both files are UTF-8, and their lines end with LF or CR LF. A rules file with any other line break
-  is refused, even in a comment.
+  is refused, even in a comment. In a series' quoted cell, a lone CR is only text.
 - A name is defined once, before it's used. It may have any letters, and can't be a keyword or `time`.
 - A listing writes `sensor timer1 < 5` or `rule v1 = v0` if the name is like a step's.
 - A rules file needs at least one `rule`. A `let` that no rule uses takes no memory.

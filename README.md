@@ -106,6 +106,10 @@ as a clock's fault, unless you raise `--max-gap`, as in `--max-gap 20000h`.
 and what's left of `12.5` could count as a quiet `1`. If it's whole, add the line end. A rules file
 needs none.
 
+**A row is one line.** A cell may be quoted, but one that runs over a line end is refused, in any
+column and in the header. That goes for a real note of two lines too, since two ditto marks (`"`)
+look just the same, and would swallow a row. The message gives the line on which the row begins.
+
 `check` keeps the full history. For the example's rules on a year of 10-second readings, it takes
 about 2 seconds and 300 MB. A tick with no row takes about as long as any other, but an outage's
 length costs no memory.

@@ -142,8 +142,32 @@ type Sheet { reader: csv.Reader, names: List<Text> }
 
 fn Sheet.new(text: Str) -> Sheet {
   var reader = csv.reader(text, ',')
-  names: List<Text> = if reader.next() { reader.row.map(name => "{name.trim()}") } else { [] }
+  names: List<Text> = if next_line(edit reader) {
+    reader.row.map(name => "{name.trim()}")
+  } else {
+    []
+  }
+
   Sheet { reader, names }
+}
+
+// CSV lets a quoted cell hold line ends, so two stray quotes would swallow the rows between them.
+fn next_line(edit reader: csv.Reader) -> Bool {
+  has_row = reader.next() catch e {
+    // A mistake below the row's first line was only reached through such a cell.
+    if e.line > reader.line { fail overrun(reader) }
+    fail e
+  }
+
+  if has_row and reader.row.any(cell => cell.has('\n')) { fail overrun(reader) }
+  has_row
+}
+
+fn overrun(reader: csv.Reader) -> Mistake {
+  Mistake {
+    line: reader.line,
+    message: "a quoted cell runs over the line end, but a row has to be one line",
+  }
 }
 
 fn Sheet.find_column(self, name: Str) -> Size {
@@ -154,7 +178,7 @@ fn Sheet.find_column(self, name: Str) -> Size {
 }
 
 fn Sheet.next_row(edit self) -> Bool {
-  if not @reader.next() { return false }
+  if not next_line(edit @reader) { return false }
   if @reader.row.size != @names.size { fail @malformed(:wrong_cell_count) }
   true
 }
