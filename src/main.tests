@@ -110,12 +110,14 @@ test "README.md's example passes its check" with scenarios {
   })
 }
 
-fn expect_verdicts(rules: Str, series: Str, expected: Str) {
+fn expect_verdicts(rules: Str, series: Str, expected: Str, warnings: Str = "") {
   with_tool(() => {
     write_file("rules", rules)
     write_file("series", "{series}\n")
-    expect run_command("run rules series") == CommandResult { stdout: "{expected}\n" }
-    expect run_command("check rules series").exit_code == 0
+    expect run_command("run rules series")
+      == CommandResult { stdout: "{expected}\n", stderr: warnings }
+    checked = run_command("check rules series")
+    expect checked.exit_code == 0 and checked.stderr == warnings
   })
 }
 
@@ -673,4 +675,78 @@ test "quoted cells work within a line, and a rules file needs no last line end" 
     2027-01-07T03:02:00Z,true
     """
   expect_verdicts(high_rules.trim(), series, expected)
+}
+
+test "every command warns of a reading that's thrown away, and answers as before" with scenarios {
+  rules = """
+    tick 1m
+    sensor x from 0 to 50 step 0.01
+    rule surge = mean(x, 2m) > 30
+    rule high = x > 4.5
+    """
+  series = """
+    time,x
+    2027-01-07T02:59:00Z,2
+    2027-01-07T03:00:00Z,2
+    2027-01-07T03:01:00Z,90
+    2027-01-07T03:02:00Z,2
+    2027-01-07T03:03:00Z,2
+    """
+  bulletin = """
+    time,surge,high
+    2027-01-07T02:58:00Z,unknown,unknown
+    2027-01-07T03:00:00Z,false,unknown
+    2027-01-07T03:02:00Z,false,false
+    """
+  warning = "tremor: warning: 1 reading of x is above its range, first at 2027-01-07T03:01:00Z\n"
+  with_tool(() => {
+    write_file("rules", rules)
+    for command in replays {
+      write_file("series", "{series.replace(",90", ",")}\n")
+      with_a_blank = run_command(command)
+      write_file("series", "{series}\n")
+      expect with_a_blank.stderr == ""
+      expect run_command(command) == CommandResult { stdout: with_a_blank.stdout, stderr: warning }
+    }
+
+    expect run_command("run --every 2m rules series").stdout == "{bulletin}\n"
+  })
+}
+
+test "a sensor that no rule uses is warned of, but not a range's ends or a gap" with scenarios {
+  rules = """
+    tick 1m
+    sensor x from 0 to 50 step 0.01, tilt from -5 to 5 step 0.1
+    rule high = x > 4.5
+    """
+  series = """
+    time,x,tilt
+    2027-01-07T03:00:00Z,0,-5
+    2027-01-07T03:01:00Z,50,-999
+    2027-01-07T03:03:00Z,NA,-5.01
+    """
+  expected = """
+    time,high
+    2027-01-07T03:00:00Z,false
+    2027-01-07T03:01:00Z,true
+    2027-01-07T03:02:00Z,unknown
+    2027-01-07T03:03:00Z,unknown
+    """
+  warning =
+    "tremor: warning: 2 readings of tilt are below its range, first at 2027-01-07T03:01:00Z\n"
+  expect_verdicts(rules, series, expected, warning)
+}
+
+test "input that's refused gets only its error" with scenarios {
+  with_tool(() => {
+    write_file("rules", "tick 1m sensor x from 0 to 50 step 1 rule high = x > 4.5")
+    write_file("series", "time,x\n2027-01-07T03:00:00Z,90\n")
+    expect run_command("run --every 7m rules series")
+      == refusal("--every has to divide a day evenly")
+    write_file("series", "time,x\n2027-01-07T03:00:00Z,90\nnoon,90\n")
+    for command in replays {
+      expect run_command(command)
+        == refusal("series:3: expected a time such as 2027-01-07T12:00:00Z")
+    }
+  })
 }
