@@ -1,7 +1,7 @@
 // These tests run the real main on a simulated machine.
 import time
 import server/scenarios { CommandResult, run_command, write_file }
-import ./model { bulletin_text, random_sample, series_text }
+import ./model { bulletin_text, random_sample, series_text, warnings_text }
 
 const sample_rules = """
   tick 1m
@@ -747,6 +747,22 @@ test "input that's refused gets only its error" with scenarios {
     for command in replays {
       expect run_command(command)
         == refusal("series:3: expected a time such as 2027-01-07T12:00:00Z")
+    }
+  })
+}
+
+test "every command warns of just the readings that the model throws away" (
+  seed: u32,
+  first_second: i32,
+) with scenarios {
+  sample = random_sample(seed)
+  history = sample.history[..1 + seed % 60]
+  with_tool(() => {
+    write_file("rules", sample.rules)
+    write_file("series", series_text(history, first_second))
+    for command in replays {
+      replayed = run_command(command)
+      expect replayed.exit_code == 0 and replayed.stderr == warnings_text(history, first_second)
     }
   })
 }

@@ -82,6 +82,29 @@ fn cell_text(verdicts: [Verdict]) -> Text {
   if verdicts.has(:yes) { "true" } else if verdicts.has(:unknown) { "unknown" } else { "false" }
 }
 
+// What `run` and `check` print on standard error.
+pub fn warnings_text(history: [Readings], first_second: Int) -> Text {
+  var text = ""
+  for sensor, range in scales {
+    scale = range else continue
+    for side in ["above", "below"] {
+      var seconds = List<Int>()
+      for tick, readings in history {
+        level = thousandths(readings[sensor] else continue)
+        is_beyond = if side == "above" { level > scale.high } else { level < scale.low }
+        if is_beyond { seconds.push(first_second + 60 * tick) }
+      }
+
+      first = time.Timestamp.of(Moment.from_seconds(seconds.min() else continue))
+      (noun, verb) = if seconds.size == 1 { ("reading", "is") } else { ("readings", "are") }
+      text += "tremor: warning: {seconds.size} {noun} of s{sensor} {verb} {side} its range"
+      text += ", first at {first}\n"
+    }
+  }
+
+  text
+}
+
 // A rule's text, and its verdict at each tick: 0 for false, 1 for unknown and 2 for true.
 pub type Model { pub text: Text, ranks: List<Int> }
 
