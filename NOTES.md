@@ -16,6 +16,7 @@ None.
    exact arithmetic gives on the full history.
 7. No alarm is lost: a rule that's true at any tick shows `true` in that period's row.
 8. Each line of readings in an accepted series counts whole, at its own time.
+9. `run` and `check` throw away no reading as out of range without counting it in a warning.
 
 ## Other rules
 - Each part of a rule is judged by itself. So `x > 1 or x <= 1` is unknown when x is missing.

@@ -62,7 +62,15 @@ rule, on a station too.
 
 **A range must cover all that the instrument can really measure.** With the range above, a real
 tremor of 60 is thrown away, and `tremor > 4.5` is unknown just when it matters most. A measure takes
-it to have been 50 at most, and so can be wrongly true or false.
+it to have been 50 at most, and so can be wrongly true or false. So `run` and `check` warn on
+standard error, before any other output:
+
+    tremor: warning: 1 reading of tremor is above its range, first at 2027-01-07T03:01:00Z
+    tremor: warning: 1,200 readings of tilt are below its range, first at 2027-01-07T03:05:00Z
+
+There's a line for each sensor and side that has such readings, in the order declared, above before
+below, even if no rule uses the sensor. A warning changes neither standard output nor the exit code,
+and input that's refused gets only its error. The C for a station gives no warning.
 
 A measure needs a sensor with a range:
 

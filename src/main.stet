@@ -5,6 +5,7 @@ import system
 import ./audit
 import ./bulletin
 import ./compiler { is_translation }
+import ./discards
 import ./listing
 import ./parser
 import ./period { Period }
@@ -173,9 +174,10 @@ fn read_rules(file: cli.File) -> Rulebook {
   }
 }
 
+// Nothing is refused after this, so a warning never comes with an error about the input.
 fn read_series(replay: Replay, book: Rulebook) -> Recording {
   bytes = io.read(replay.series.path())
-  recording.read(bytes, book, replay.max_gap) catch e {
+  series = recording.read(bytes, book, replay.max_gap) catch e {
     match e {
       recording.NotUtf8(_) => fail io.error(replay.series.path(), :not_utf8)
       recording.Mistake(mistake) => fail BadInput {
@@ -183,4 +185,7 @@ fn read_series(replay: Replay, book: Rulebook) -> Recording {
       }
     }
   }
+
+  discards.warn(book.sensors, series)
+  series
 }

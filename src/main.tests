@@ -147,7 +147,11 @@ test "a reading outside its sensor's range is missing" with scenarios {
     2027-01-07T03:04:00Z,unknown,unknown,true
     2027-01-07T03:05:00Z,unknown,unknown,true
     """
-  expect_verdicts(rules, series, expected)
+  warnings = """
+    tremor: warning: 1 reading of tremor is above its range, first at 2027-01-07T03:04:00Z
+    tremor: warning: 2 readings of tremor are below its range, first at 2027-01-07T03:01:00Z
+    """
+  expect_verdicts(rules, series, expected, "{warnings}\n")
 }
 
 test "a bad range is refused" with scenarios {
@@ -188,7 +192,8 @@ test "a mean is unknown only if its missing readings could decide it" with scena
     2027-01-07T03:07:00Z,false,true
     2027-01-07T03:08:00Z,unknown,unknown
     """
-  expect_verdicts(rules, series, expected)
+  warning = "tremor: warning: 1 reading of x is below its range, first at 2027-01-07T03:07:00Z\n"
+  expect_verdicts(rules, series, expected, warning)
 }
 
 test "a mean is exact, on readings that are rounded to the step" with scenarios {
@@ -323,12 +328,12 @@ test "a measure of a sensor with no range is refused" with scenarios {
   })
 }
 
-fn expect_bulletin(length: Str, rules: Str, series: Str, expected: Str) {
+fn expect_bulletin(length: Str, rules: Str, series: Str, expected: Str, warnings: Str = "") {
   with_tool(() => {
     write_file("rules", rules)
     write_file("series", "{series}\n")
     expect run_command("run --every {length} rules series")
-      == CommandResult { stdout: "{expected}\n" }
+      == CommandResult { stdout: "{expected}\n", stderr: warnings }
   })
 }
 
@@ -507,7 +512,9 @@ test "a period with a missing reading is never reported as quiet" with scenarios
     2027-01-07T07:00:00Z,false
     """
   rules = "tick 30m sensor tremor from 0 to 50 step 1 rule high = tremor > 4.5"
-  expect_bulletin("1h", rules, series, expected)
+  warning =
+    "tremor: warning: 1 reading of tremor is below its range, first at 2027-01-07T06:30:00Z\n"
+  expect_bulletin("1h", rules, series, expected, warning)
 }
 
 test "nor is a period with ticks before the first row or after the last" with scenarios {
@@ -558,8 +565,10 @@ test "a bulletin agrees with the model, wherever its series starts" (seed: u32, 
   with_tool(() => {
     write_file("rules", sample.rules)
     write_file("series", series_text(sample.history, first_second))
-    expect run_command("run --every {minutes}m rules series")
-      == CommandResult { stdout: bulletin_text(sample, first_second, 60 * minutes) }
+    expect run_command("run --every {minutes}m rules series") == CommandResult {
+      stdout: bulletin_text(sample, first_second, 60 * minutes),
+      stderr: warnings_text(sample.history, first_second),
+    }
   })
 }
 

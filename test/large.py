@@ -53,6 +53,15 @@ assert report.endswith("Passed.\n"), report
 assert "266,401 0 259,199 exact 0 266,400 259,200 moved" in " ".join(report.split()), report
 assert tremor("run", "rules", "series").count(",true,true,false\n") == 266_400
 
+# A range that's too narrow throws away two thirds of that year.
+Path("rules").write_text("tick 1m sensor x from 0.2 to 50 step 0.1 rule high = x > 4.5")
+bulletin = subprocess.run([os.environ["PROGRAM"], "run", "--every", "1d", "rules", "series"],
+                          capture_output=True, text=True, check=True)
+assert bulletin.stderr == """\
+tremor: warning: 175,200 readings of x are above its range, first at 2027-01-01T00:02:00Z
+tremor: warning: 175,200 readings of x are below its range, first at 2027-01-01T00:00:00Z
+""", bulletin.stderr
+
 # Each name is used twice, so written out as a tree this would have 2^50,000 leaves.
 write_series(range(20), lambda m: m)
 Path("rules").write_text("tick 1m sensor x let c0 = x > 4\n" + "".join(

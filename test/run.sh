@@ -27,6 +27,19 @@ expect_text out '2027-01-07T00:01:00Z,unknown'
 expect_exit 0 "$PROGRAM" check rules series
 expect_text out Passed.
 
+# A warning comes before any other output, and it changes nothing if it can't be printed.
+echo 'tick 1m sensor tremor from 0 to 4 step 1 rule quiet = tremor < 1' > narrow
+for command in run 'run --every 1h' check; do
+  expect_exit 0 sh -c "\"\$PROGRAM\" $command narrow series 2>&1"
+  head -n 1 out > first
+  expect_text first 'tremor: warning: 1 reading of tremor is above its range'
+  tail -n +2 out > rest
+  if [ -w /dev/full ]; then
+    expect_exit 0 sh -c "\"\$PROGRAM\" $command narrow series 2> /dev/full"
+    cmp out rest
+  fi
+done
+
 expect_exit 2 "$PROGRAM" run rules missing
 expect_text err 'no such file or folder'
 
