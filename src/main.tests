@@ -1,4 +1,5 @@
 // These tests run the real main on a simulated machine.
+import csv
 import time
 import server/scenarios { CommandResult, run_command, write_file }
 import ./model { bulletin_text, random_sample, series_text, warnings_text }
@@ -773,5 +774,36 @@ test "every command warns of just the readings that the model throws away" (
       replayed = run_command(command)
       expect replayed.exit_code == 0 and replayed.stderr == warnings_text(history, first_second)
     }
+  })
+}
+
+test "an accent may be a separate character, in the rules or in a header" with scenarios {
+  rules = """
+    tick 1m
+    sensor o\u{301}ro\u{301}i, hæð, þrýstingur
+    rule ha\u{301}r = órói > 4.5
+    rule lágur = þry\u{301}stingur < 1 and hæð > 0
+    """
+  series = """
+    time,oroi,órói,hæð,þry\u{301}stingur
+    2027-01-07T03:00:00Z,0,6,1,2
+    2027-01-07T03:01:00Z,9,1,1,0
+    """
+  expected = """
+    time,hár,lágur
+    2027-01-07T03:00:00Z,true,false
+    2027-01-07T03:01:00Z,false,true
+    """
+  expect_verdicts(rules, series, expected)
+}
+
+test "two spellings of a name are a name defined twice, or a repeated column" with scenarios {
+  with_tool(() => {
+    write_file("rules", "tick 1m\nsensor órói\nsensor o\u{301}ro\u{301}i\nrule high = órói > 4.5\n")
+    expect run_command("compile rules") == refusal("rules:3:8: `órói` is already defined")
+    write_file("rules", "tick 1m sensor órói, oroi, Órói rule high = órói > 4.5")
+    write_file("series", "time,Órói,oroi,órói,o\u{301}ro\u{301}i\n2027-01-07T03:00:00Z,0,0,9,0\n")
+    expect run_command("run rules series")
+      == refusal("series:1: {csv.ErrorKind.duplicate_column.message()}")
   })
 }
