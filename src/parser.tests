@@ -202,3 +202,18 @@ test "a tick is refused if it's too long to print" {
   expect complaint("tick 1152921504606847ms sensor x rule r = x < 1")
     == "1:6: this tick is too long"
 }
+
+test "every letter is the same name when it's composed or taken apart" {
+  for code in 0x80..0x3_0000 {
+    letter = Char.of(u32(code)) else continue
+    name = "{letter}"
+    if not unicode.is_letter(letter) or unicode.nfd(name) == name { continue }
+    book = parse("tick 1s sensor {unicode.nfd(name)} rule r = {name} > 1")
+    expect book.sensors[0].name == unicode.nfc(name)
+  }
+}
+
+test "an accent has to follow a letter, and an invisible mark isn't one" {
+  name = each("\u{301}x", "x1\u{301}", "x_\u{301}", "x\u{fe0f}", "x\u{34f}")
+  expect complaint("tick 1s sensor {name} rule r = {name} > 1") != "accepted"
+}
