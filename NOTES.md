@@ -26,6 +26,8 @@ None.
 - Both files are UTF-8, and their lines end with LF or CR LF. A rules file with any other line break
   is refused, even in a comment. In a series' quoted cell, a lone CR is only text.
 - A name is defined once, before it's used. It may have any letters, and can't be a keyword or `time`.
+- An accent in a name is any of Unicode's spacing or nonspacing marks, except an invisible one such as
+  a variation selector. It can't start a name, or follow a digit or `_`.
 - A listing writes `sensor timer1 < 5` or `rule v1 = v0` if the name is like a step's.
 - A rules file needs at least one `rule`. A `let` that no rule uses takes no memory.
 - Readings are compared with plain thresholds and a range's ends as 64-bit floats. An infinite one is

@@ -41,6 +41,10 @@ for 5m` could mean two things, so it needs parentheses. A duration is a whole nu
 `m`, `h` or `d`, and of ticks. A window includes the current tick, so with `tick 1m`, `for 10m` is
 ten readings.
 
+A letter in a name may be followed by combining accents, as in pasted text. Spellings with the same
+composed form (Unicode's NFC) are one name, in the rules and in a series' header, and are printed in
+that form. `órói`, `oroi` and `Órói` are three names.
+
 A plain comparison is unknown if its reading is missing, and so is everything before the first tick.
 Any other condition is unknown if its unknown parts could change the answer. So one missed reading
 among nine quiet ones makes "quiet for 10m" unknown, but one loud reading makes it false.

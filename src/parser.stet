@@ -126,7 +126,7 @@ fn Parser.statement(edit self) {
 }
 
 fn Parser.new_name(edit self) -> Text {
-  (start, name) = eat_token(edit @input, is_name_char)
+  (start, name) = eat_name(edit @input)
   if name.is_empty() or name[0].is_digit() { fail @input.error_at(start, "expected a name") }
   if reserved.has(name) { fail @input.error_at(start, "`{name}` is a reserved word") }
   if @names.has(name) { fail @input.error_at(start, "`{name}` is already defined") }
@@ -233,7 +233,7 @@ fn Parser.atom(edit self) -> Id {
   }
 
   if is_at_measure(@input) { return @inequality() }
-  (start, name) = eat_token(edit @input, is_name_char)
+  (start, name) = eat_name(edit @input)
   if name.is_empty() or name[0].is_digit() or reserved.has(name) {
     fail @input.error_at(start, "expected a condition")
   }
@@ -290,10 +290,10 @@ fn Parser.measure(edit self) -> Measure {
       and @sensors[result.gauge.sensor].range == result.gauge.range
   }
 
-  (kind_start, word) = eat_token(edit @input, is_name_char)
+  (kind_start, word) = eat_word(edit @input)
   kind = Kind.from_name(word) else fail @input.error_at(kind_start, "expected `mean` or `change`")
   @input.expect_token("(")
-  (start, name) = eat_token(edit @input, is_name_char)
+  (start, name) = eat_name(edit @input)
   some(:sensor(sensor)) =
     @names.get(name) else fail @input.error_at(start, "expected a sensor with a range")
   range = @sensors[sensor].range
@@ -372,6 +372,12 @@ fn duration_ms(edit input: scan.Scanner) -> Int {
 fn is_name_char(c: Char) -> Bool { c == '_' or c.is_digit() or unicode.is_letter(c) }
 fn is_number_char(c: Char) -> Bool { is_name_char(c) or c is '.' | '+' | '-' }
 
+// An invisible mark would make two names that look the same.
+fn is_accent(c: Char) -> Bool {
+  if c is '\u{0}'..='\u{7f}' { return false }  // This saves a search of the tables.
+  unicode.category(c) is :nonspacing_mark | :spacing_mark and not unicode.is_default_ignorable(c)
+}
+
 // Returns the token's offset too, for a message about it.
 fn eat_token(edit input: scan.Scanner, accepts: fn(Char) -> Bool) -> (Size, Text) {
   _ = input.skip_to_token()
@@ -379,11 +385,26 @@ fn eat_token(edit input: scan.Scanner, accepts: fn(Char) -> Bool) -> (Size, Text
   (start, input.eat_chars_while(accepts))
 }
 
+// Returns the composed form, so that all the spellings of a name are one name.
+fn eat_name(edit input: scan.Scanner) -> (Size, Text) {
+  (start, spelling) = eat_word(edit input)
+  (start, unicode.nfc(spelling))
+}
+
+fn eat_word(edit input: scan.Scanner) -> (Size, Text) {
+  var is_after_a_letter = false
+  eat_token(edit input, c => {
+    if is_accent(c) { return is_after_a_letter }
+    is_after_a_letter = unicode.is_letter(c)
+    is_after_a_letter or is_name_char(c)
+  })
+}
+
 fn eat_keyword(edit input: scan.Scanner, keyword: Str) -> Bool {
   next_word(input) == keyword and input.eat_token(keyword)
 }
 
-fn next_word(take input: scan.Scanner) -> Text { eat_token(edit input, is_name_char).1 }
+fn next_word(take input: scan.Scanner) -> Text { eat_word(edit input).1 }
 
 fn is_at_digit(take input: scan.Scanner) -> Bool {
   input.skip_to_token() is some(byte) and byte.is_digit()
@@ -391,7 +412,7 @@ fn is_at_digit(take input: scan.Scanner) -> Bool {
 
 // `mean` and `change` can be names too, since a parenthesis never follows a name.
 fn is_at_measure(take input: scan.Scanner) -> Bool {
-  Kind.from_name(eat_token(edit input, is_name_char).1) is not none and input.eat_token("(")
+  Kind.from_name(eat_word(edit input).1) is not none and input.eat_token("(")
 }
 
 fn is_at_time_operator(input: scan.Scanner) -> Bool {

@@ -1,6 +1,7 @@
 // Reads a recorded series from CSV: a `time` column, and a column for each sensor.
 import csv
 import time
+import unicode
 import ./reading { Level, Readings }
 import ./rulebook { Rulebook, TickMs }
 
@@ -138,12 +139,13 @@ fn read_rows(text: Str, book: Rulebook, max_gap: Duration) -> Recording {
 }
 
 // This keeps its own header, since csv.named_reader refuses a repeated name that no rule reads.
+// The names are in their composed form, as the rules' are.
 type Sheet { reader: csv.Reader, names: List<Text> }
 
 fn Sheet.new(text: Str) -> Sheet {
   var reader = csv.reader(text, ',')
   names: List<Text> = if next_line(edit reader) {
-    reader.row.map(name => "{name.trim()}")
+    reader.row.map(name => unicode.nfc(name.trim()))
   } else {
     []
   }
