@@ -866,3 +866,25 @@ test "a column with no accents, or in another case, is another name's" with scen
     expect run_command("run rules series") == refusal("series:1: there's no column called `órói`")
   })
 }
+
+test "one value takes its byte, in the listing, the C and a check" with scenarios {
+  expected = """
+    Update program, run once every 60s
+      values  step
+           1  v0 = x > 4.5                                   # high
+
+    Verdicts
+      high = v0
+
+    Memory: 1 value, which takes 1 byte on a station
+    """
+  with_tool(() => {
+    write_file("rules", high_rules)
+    write_file("series", "time,x\n2027-01-07T03:00:00Z,0\n")
+    expect run_command("compile rules") == CommandResult { stdout: "{expected}\n" }
+    for command in ["compile --c rules", "check rules series"] {
+      expect run_command(command).stdout
+        .contains("Memory: 1 value, which takes 1 byte on a station")
+    }
+  })
+}
