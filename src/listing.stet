@@ -34,8 +34,8 @@ pub fn render(program: Program, book: Rulebook, bytes: Int) -> Text {
 }
 
 pub fn memory(program: Program, bytes: Int) -> Text {
-  values = program.declared_values().with_noun("value", "values")
-  "{values}, which take {bytes.with_noun("byte", "bytes")} on a station"
+  values = program.declared_values().with_noun("value, which takes", "values, which take")
+  "{values} {bytes.with_noun("byte", "bytes")} on a station"
 }
 
 // Says what a step does, in one line.
