@@ -283,12 +283,19 @@ src/inequality.stet. All of the proofs have these limits:
   its ticks. No values within the sensors' ranges, in place of the missing and out-of-range readings,
   would change that.
 
+**Warnings** (src/discards.stet and src/main.stet)
+- A sensor's two counts, above and below, add up to exactly the number of its readings that the rules
+  take as missing for being out of range.
+- `run` and `check` go through the warnings for the series that they read before they judge any of
+  it, and that never crashes. That each count is printed, with the right side and time, is only tested.
+
 ## What's only tested
 
 - **The tables** for `not`, `and`, `or` and the four comparisons, which the proofs share with the code.
 - **Reading text:** that a rule's text means what this page says, and that each line of a series
   becomes a row with the right time and levels, and with none for a blank, `NA` or `NaN`. Random
-  rules and series are compared with a slow model.
+  rules and series are compared with a slow model. Others are cut at a random byte, or have stray
+  quotes, or names that are spelled in several ways.
 - **Ranges and rounding:** that a range's ends become the right floats, and that a reading goes to
   the nearest step, at and beside ties, in ranges of any size.
 - **The limits:** that rules within them are accepted.
@@ -308,5 +315,6 @@ src/inequality.stet. All of the proofs have these limits:
 - **The command line:** that its commands, files and options reach the proved code, and that the
   program exits with the right codes.
 - **The wording** of messages, times and `check`'s report, and that report's tallies.
+- **The warnings' text,** against a slow model, and that it comes before any other output.
 - **That `check`'s comparison never crashes,** and that an outage's length costs it no memory.
 - **That a tick's work doesn't grow with a window's length,** on a year with windows of 180 days.

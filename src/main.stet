@@ -65,6 +65,19 @@ claim before timeline.print(book, series) { was_parsed(book) and was_read(series
 
 claim before bulletin.print(book, series, _) { was_parsed(book) and was_read(series) }
 
+// No command prints or checks a series' verdicts before it has warned of the readings thrown away.
+claim before timeline.print(book, series) { was_warned_of(series, book) }
+
+claim before bulletin.print(book, series, _) { was_warned_of(series, book) }
+
+claim before audit.check(_, book, series) { was_warned_of(series, book) }
+
+spec fn was_warned_of(series: Recording, book: Rulebook) -> Bool {
+  last discards.warn(sensors, counted) returned _
+    and identical(sensors, book.sensors)
+    and identical(counted, series)
+}
+
 spec fn is_from_the_rules(program: Program, book: Rulebook) -> Bool {
   was_parsed(book) and is_translation(program, book)
 }
