@@ -110,9 +110,12 @@ R`, and reaches only 4.3e12.
 ## Series
 
 A series is CSV with a `time` column, as in `2027-01-07T03:00:00Z`, and a column for each sensor.
-Rows are in order, and a whole number of ticks apart. A cell that's blank, `NA` or `NaN` is a missing
-reading, and so is every reading of a tick that has no row. Rows more than 366 days apart are refused
-as a clock's fault, unless you raise `--max-gap`, as in `--max-gap 20000h`.
+A cell that's blank, `NA` or `NaN` is a missing reading, and so is every reading of a tick that has no
+row.
+
+Rows have to be in order, and a whole number of ticks apart. A row that's off the ticks, repeated or
+out of order is refused, and never moved to a near tick. Rows more than 366 days apart are refused as
+a clock's fault, unless you raise `--max-gap`, as in `--max-gap 20000h`.
 
 **The last line needs a line end.** A series without one is refused, since it may have been cut off,
 and what's left of `12.5` could count as a quiet `1`. If it's whole, add the line end. A rules file
@@ -183,10 +186,10 @@ unknown:
   and unknown if it would take some of the window's unknown ticks to reach n.
 - A **latch** has one verdict, which starts as unknown.
 
-Windows of one kind on the same input share a timer or a queue, whatever their lengths. The compiler
-doesn't look for every condition that means the same. It doesn't regroup `a and b and c` to match
-`c and b and a`, so name such a part with `let`. And `p for 1d of 1d` takes a queue, where `p for 1d`
-takes a timer.
+A `let` that no rule uses takes no memory. Windows of one kind on the same input share a timer or a
+queue, whatever their lengths. The compiler doesn't look for every condition that means the same. It
+doesn't regroup `a and b and c` to match `c and b and a`, so name such a part with `let`. And
+`p for 1d of 1d` takes a queue, where `p for 1d` takes a timer.
 
 The rules with measures compile to this:
 
