@@ -22,29 +22,28 @@ const sample_series = """
   2027-01-07T00:05:00Z,0.1
   """
 
-fn with_tool(scene: fn()) {
-  scenarios.run(
-    main,
-    autostart: false,
-    files: [("rules", sample_rules), ("series", "{sample_series}\n")],
-    scene,
-  )
+// Runs the scene on a machine that has these two files, which are called `rules` and `series`.
+fn with_files(rules: Str, series: [u8], scene: fn()) {
+  scenarios.run(main, autostart: false, files: [("rules", rules), ("series", series)], scene)
 }
+
+fn with_rules(rules: Str, scene: fn()) { with_files(rules, "{sample_series}\n", scene) }
+fn with_samples(scene: fn()) { with_rules(sample_rules, scene) }
 
 fn refusal(message: Str) -> CommandResult {
   CommandResult { exit_code: 2, stderr: "tremor: {message}\n" }
 }
 
 test "compile prints the update program and its memory" with scenarios {
-  with_tool(() => {
+  with_samples(() => {
     compiled = run_command("compile rules")
     expect compiled.exit_code == 0 and compiled.stdout.starts_with("Update program")
     expect compiled.stdout.ends_with("Memory: 9 values, which take 9 bytes on a station\n")
   })
 }
 
-test "check prints the same program, and then its report" with scenarios {
-  with_tool(() => {
+test "check prints the program that compile does, and then its report" with scenarios {
+  with_samples(() => {
     checked = run_command("check rules series")
     expect checked.exit_code == 0
       and checked.stdout.starts_with(run_command("compile rules").stdout)
@@ -62,7 +61,7 @@ test "run prints a row for each tick, even one that was missed" with scenarios {
     2027-01-07T00:04:00Z,false,true
     2027-01-07T00:05:00Z,unknown,unknown
     """
-  with_tool(() => {
+  with_samples(() => {
     expect run_command("run rules series") == CommandResult { stdout: "{expected}\n" }
   })
 }
@@ -70,15 +69,14 @@ test "run prints a row for each tick, even one that was missed" with scenarios {
 test "a long outage is unknown to its end, over several batches of output" with scenarios {
   stamps = List.filled_by(4000, minute => "{time.Timestamp.of(Moment.from_seconds(60 * minute))}")
   rows = stamps.map(stamp => "{stamp},unknown,unknown\n")
-  with_tool(() => {
-    write_file("series", "time,tremor\n{stamps[0]},0\n{stamps[3999]},0\n")
+  with_files(sample_rules, "time,tremor\n{stamps[0]},0\n{stamps[3999]},0\n", () => {
     expect run_command("run rules series")
       == CommandResult { stdout: "time,quiet_spell,unrest\n{rows.join("")}" }
   })
 }
 
 test "bad input is refused before any verdict is printed" with scenarios {
-  with_tool(() => {
+  with_samples(() => {
     expect run_command("run nowhere series") == refusal("\"nowhere\": no such file or folder")
     expect run_command("run rules series --max-gap 1m") == refusal(
       "series:6: this time is far from the one before it; if that's right, raise --max-gap"
@@ -89,9 +87,8 @@ test "bad input is refused before any verdict is printed" with scenarios {
 }
 
 test "by default, rows more than 366 days apart are refused" with scenarios {
-  with_tool(() => {
-    write_file("rules", "tick 1d sensor x rule r = x < 1")
-    write_file("series", "time,x\n2027-01-01T00:00:00Z,0\n2028-01-02T00:00:00Z,0\n")
+  rules = "tick 1d sensor x rule r = x < 1"
+  with_files(rules, "time,x\n2027-01-01T00:00:00Z,0\n2028-01-02T00:00:00Z,0\n", () => {
     expect run_command("check rules series").exit_code == 0
     write_file("series", "time,x\n2027-01-01T00:00:00Z,0\n2028-01-03T00:00:00Z,0\n")
     expect run_command("check rules series") == refusal(
@@ -103,20 +100,18 @@ test "by default, rows more than 366 days apart are refused" with scenarios {
 const katla_rules: Str = embed "../examples/katla.rules"
 const katla_series: Str = embed "../examples/katla.csv"
 
-test "README.md's example passes its check" with scenarios {
-  with_tool(() => {
-    write_file("rules", katla_rules)
-    write_file("series", katla_series)
+test "the Katla example passes its check" with scenarios {
+  with_files(katla_rules, katla_series, () => {
     checked = run_command("check rules series")
     expect checked.exit_code == 0 and checked.stdout.ends_with("Passed.\n")
   })
 }
 
-fn expect_verdicts(rules: Str, series: Str, expected: Str, warnings: Str = "") {
-  with_tool(() => {
-    write_file("rules", rules)
-    write_file("series", "{series}\n")
-    expect run_command("run rules series")
+// Expects `run` to print the table, and `check` to pass. It adds the last line end to the series
+// and to the table, since a multi-line string drops it.
+fn expect_table(rules: Str, series: Str, expected: Str, options: Str = "", warnings: Str = "") {
+  with_files(rules, "{series}\n", () => {
+    expect run_command("run {options} rules series")
       == CommandResult { stdout: "{expected}\n", stderr: warnings }
     checked = run_command("check rules series")
     expect checked.exit_code == 0 and checked.stderr == warnings
@@ -153,12 +148,11 @@ test "a reading outside its sensor's range is missing" with scenarios {
     tremor: warning: 1 reading of tremor is above its range, first at 2027-01-07T03:04:00Z
     tremor: warning: 2 readings of tremor are below its range, first at 2027-01-07T03:01:00Z
     """
-  expect_verdicts(rules, series, expected, "{warnings}\n")
+  expect_table(rules, series, expected, warnings: "{warnings}\n")
 }
 
 test "a bad range is refused" with scenarios {
-  with_tool(() => {
-    write_file("rules", "tick 1m\nsensor x from 0 to 1 step 0.3\nrule high = x > 0.5\n")
+  with_rules("tick 1m\nsensor x from 0 to 1 step 0.3\nrule high = x > 0.5\n", () => {
     expect run_command("compile rules")
       == refusal("rules:2:10: both ends of a range have to be multiples of its step")
   })
@@ -195,7 +189,7 @@ test "a mean is unknown only if its missing readings could decide it" with scena
     2027-01-07T03:08:00Z,unknown,unknown
     """
   warning = "tremor: warning: 1 reading of x is below its range, first at 2027-01-07T03:07:00Z\n"
-  expect_verdicts(rules, series, expected, warning)
+  expect_table(rules, series, expected, warnings: warning)
 }
 
 test "a mean is exact, on readings that are rounded to the step" with scenarios {
@@ -223,7 +217,7 @@ test "a mean is exact, on readings that are rounded to the step" with scenarios 
     2027-01-07T03:03:00Z,false,true,true,true
     2027-01-07T03:04:00Z,true,true,true,true
     """
-  expect_verdicts(rules, series, expected)
+  expect_table(rules, series, expected)
 }
 
 test "a change is bounded by the range where either reading is missing" with scenarios {
@@ -253,7 +247,7 @@ test "a change is bounded by the range where either reading is missing" with sce
     2027-01-07T03:05:00Z,false,true
     2027-01-07T03:06:00Z,unknown,false
     """
-  expect_verdicts(rules, series, expected)
+  expect_table(rules, series, expected)
 }
 
 test "a mean is compared with a multiple of another, inside a window too" with scenarios {
@@ -287,10 +281,10 @@ test "a mean is compared with a multiple of another, inside a window too" with s
     2027-01-07T03:07:00Z,unknown,unknown
     2027-01-07T03:08:00Z,false,unknown
     """
-  expect_verdicts(rules, series, expected)
+  expect_table(rules, series, expected)
 }
 
-test "each side is bounded by itself, whatever its sensor's step" with scenarios {
+test "each side of a comparison is bounded by itself, whatever its sensor's step" with scenarios {
   rules = """
     tick 1m
     sensor a from 0 to 4 step 0.25, b from 0 to 3 step 0.1
@@ -316,26 +310,14 @@ test "each side is bounded by itself, whatever its sensor's step" with scenarios
     2027-01-07T03:04:00Z,true,true,true
     2027-01-07T03:05:00Z,false,true,true
     """
-  expect_verdicts(rules, series, expected)
+  expect_table(rules, series, expected)
 }
 
 test "a measure of a sensor with no range is refused" with scenarios {
-  with_tool(() => {
-    write_file(
-      "rules",
-      "tick 1m\nsensor tremor from 0 to 50 step 0.01, tilt\nrule moved = change(tilt, 1h) > 2\n",
-    )
+  rules = "tick 1m\nsensor tremor from 0 to 50 step 0.01, tilt\nrule moved = change(tilt, 1h) > 2\n"
+  with_rules(rules, () => {
     expect run_command("compile rules")
       == refusal("rules:3:21: `tilt` has no range, which a measure needs")
-  })
-}
-
-fn expect_bulletin(length: Str, rules: Str, series: Str, expected: Str, warnings: Str = "") {
-  with_tool(() => {
-    write_file("rules", rules)
-    write_file("series", "{series}\n")
-    expect run_command("run --every {length} rules series")
-      == CommandResult { stdout: "{expected}\n", stderr: warnings }
   })
 }
 
@@ -376,10 +358,11 @@ test "one true tick makes its period true" with scenarios {
     2027-01-07T03:10:00Z,true,true
     2027-01-07T03:15:00Z,false,false
     """
-  expect_bulletin("5m", rules, series, expected)
+  expect_table(rules, series, expected, options: "--every 5m")
 }
 
 test "ticks needn't fall on a period's start" with scenarios {
+  rules = "tick 1m sensor tremor rule high = tremor > 4.5"
   series = """
     time,tremor
     2027-01-07T03:00:30Z,1
@@ -398,7 +381,7 @@ test "ticks needn't fall on a period's start" with scenarios {
     2027-01-07T03:04:00Z,true
     2027-01-07T03:06:00Z,false
     """
-  expect_bulletin("2m", "tick 1m sensor tremor rule high = tremor > 4.5", series, expected)
+  expect_table(rules, series, expected, options: "--every 2m")
 }
 
 test "windows, measures and since reach across periods" with scenarios {
@@ -431,10 +414,11 @@ test "windows, measures and since reach across periods" with scenarios {
     2027-01-07T03:06:00Z,false,false,true
     2027-01-07T03:09:00Z,false,false,false
     """
-  expect_bulletin("3m", rules, series, expected)
+  expect_table(rules, series, expected, options: "--every 3m")
 }
 
 test "days follow UTC, whatever the series' offset" with scenarios {
+  rules = "tick 6h sensor tremor rule high = tremor > 4.5"
   series = """
     time,tremor
     2026-12-31T02:00:00+02:00,1
@@ -456,10 +440,11 @@ test "days follow UTC, whatever the series' offset" with scenarios {
     2027-01-01T00:00:00Z,true
     2027-01-02T00:00:00Z,false
     """
-  expect_bulletin("1d", "tick 6h sensor tremor rule high = tremor > 4.5", series, expected)
+  expect_table(rules, series, expected, options: "--every 1d")
 }
 
 test "a rule that fired is true in a period that's only partly covered" with scenarios {
+  rules = "tick 20m sensor tremor rule high = tremor > 4.5"
   series = """
     time,tremor
     2027-01-07T03:40:00Z,6
@@ -474,10 +459,11 @@ test "a rule that fired is true in a period that's only partly covered" with sce
     2027-01-07T04:00:00Z,false
     2027-01-07T05:00:00Z,true
     """
-  expect_bulletin("1h", "tick 20m sensor tremor rule high = tremor > 4.5", series, expected)
+  expect_table(rules, series, expected, options: "--every 1h")
 }
 
 test "a period may be one tick" with scenarios {
+  rules = "tick 1m sensor tremor rule high = tremor > 4.5"
   series = """
     time,tremor
     2027-01-07T03:00:00Z,1
@@ -490,10 +476,11 @@ test "a period may be one tick" with scenarios {
     2027-01-07T03:01:00Z,true
     2027-01-07T03:02:00Z,false
     """
-  expect_bulletin("60s", "tick 1m sensor tremor rule high = tremor > 4.5", series, expected)
+  expect_table(rules, series, expected, options: "--every 60s")
 }
 
 test "a period with a missing reading is never reported as quiet" with scenarios {
+  rules = "tick 30m sensor tremor from 0 to 50 step 1 rule high = tremor > 4.5"
   series = """
     time,tremor
     2027-01-07T03:00:00Z,1
@@ -513,13 +500,13 @@ test "a period with a missing reading is never reported as quiet" with scenarios
     2027-01-07T06:00:00Z,unknown
     2027-01-07T07:00:00Z,false
     """
-  rules = "tick 30m sensor tremor from 0 to 50 step 1 rule high = tremor > 4.5"
   warning =
     "tremor: warning: 1 reading of tremor is below its range, first at 2027-01-07T06:30:00Z\n"
-  expect_bulletin("1h", rules, series, expected, warning)
+  expect_table(rules, series, expected, options: "--every 1h", warnings: warning)
 }
 
-test "nor is a period with ticks before the first row or after the last" with scenarios {
+test "a period that the series only partly covers is never reported as quiet" with scenarios {
+  rules = "tick 30m sensor tremor rule high = tremor > 4.5"
   series = """
     time,tremor
     2027-01-07T03:30:00Z,1
@@ -533,7 +520,7 @@ test "nor is a period with ticks before the first row or after the last" with sc
     2027-01-07T04:00:00Z,false
     2027-01-07T05:00:00Z,unknown
     """
-  expect_bulletin("1h", "tick 30m sensor tremor rule high = tremor > 4.5", series, expected)
+  expect_table(rules, series, expected, options: "--every 1h")
 }
 
 test "a bad length for a period is refused" with scenarios {
@@ -545,13 +532,13 @@ test "a bad length for a period is refused" with scenarios {
     ("-1h", "has to be a length of time, such as 250ms, 30s or 1h30m (see --help)"),
     ("hourly", "has to be a length of time, such as 250ms, 30s or 1h30m (see --help)"),
   )
-  with_tool(() => {
+  with_samples(() => {
     expect run_command("run --every {length} rules series") == refusal("--every {message}")
   })
 }
 
 test "only run takes --every, and its help says so" with scenarios {
-  with_tool(() => {
+  with_samples(() => {
     expect run_command("run --help").stdout.contains("--every")
     for command in ["check rules series", "compile rules"] {
       expect run_command("{command} --every 1h") == refusal("unknown option --every (see --help)")
@@ -564,9 +551,7 @@ test "a bulletin agrees with the model, wherever its series starts" (seed: u32, 
   sample = random_sample(seed)
   minutes = [1, 2, 3, 5, 15, 45, 60, 1440][seed % 8]
   first_second = 60 * Int(minute) + [0, 1, 59][seed % 3]
-  with_tool(() => {
-    write_file("rules", sample.rules)
-    write_file("series", series_text(sample.history, first_second))
+  with_files(sample.rules, series_text(sample.history, first_second), () => {
     expect run_command("run --every {minutes}m rules series") == CommandResult {
       stdout: bulletin_text(sample, first_second, 60 * minutes),
       stderr: warnings_text(sample.history, first_second),
@@ -575,6 +560,7 @@ test "a bulletin agrees with the model, wherever its series starts" (seed: u32, 
 }
 
 test "a period may be shorter than a second, and end with the last year" with scenarios {
+  rules = "tick 250ms sensor x rule high = x > 4"
   series = """
     time,x
     9999-12-31T23:59:59.249999Z,0
@@ -587,7 +573,7 @@ test "a period may be shorter than a second, and end with the last year" with sc
     9999-12-31T23:59:59Z,false
     9999-12-31T23:59:59.5Z,true
     """
-  expect_bulletin("500ms", "tick 250ms sensor x rule high = x > 4", series, expected)
+  expect_table(rules, series, expected, options: "--every 500ms")
 }
 
 const high_rules = "tick 1m\nsensor x\nrule high = x > 4.5\n"
@@ -606,9 +592,7 @@ fn cut_off_at(line: Int) -> CommandResult {
 }
 
 test "a series that's cut off in its last cell is refused" with scenarios {
-  with_tool(() => {
-    write_file("rules", high_rules)
-    write_file("series", "time,x\n2027-01-07T03:00:00Z,0\n2027-01-07T03:01:00Z,1")
+  with_files(high_rules, "time,x\n2027-01-07T03:00:00Z,0\n2027-01-07T03:01:00Z,1", () => {
     for command in replays { expect run_command(command) == cut_off_at(3) }
   })
 }
@@ -627,9 +611,7 @@ test "wherever a series is cut, it's refused or has the whole series' verdicts" 
   }
 
   kept = whole.bytes[..1 + Int(position) % whole.size]
-  with_tool(() => {
-    write_file("rules", high_rules)
-    write_file("series", whole)
+  with_files(high_rules, whole, () => {
     table = run_command("run rules series").stdout
     write_file("series", kept)
     cut = run_command("run rules series")
@@ -645,7 +627,7 @@ test "wherever a series is cut, it's refused or has the whole series' verdicts" 
 }
 
 test "a cut inside a character isn't taken for another encoding, or the reverse" with scenarios {
-  with_tool(() => {
+  with_samples(() => {
     write_file("series", "time,tremor,note\n2027-01-07T03:00:00Z,0,ó".bytes[..41])
     expect run_command("run rules series") == cut_off_at(2)
     utf16 = concat([[0xff, 0xfe], "time\n".bytes.flat_map(byte => [byte, 0])])
@@ -662,9 +644,7 @@ test "ditto marks don't join two rows into one" with scenarios {
     2027-01-07T03:02:00Z,",0
     2027-01-07T03:03:00Z,,0
     """
-  with_tool(() => {
-    write_file("rules", high_rules)
-    write_file("series", "{series}\n")
+  with_files(high_rules, "{series}\n", () => {
     for command in replays {
       expect run_command(command)
         == refusal("series:3: a quoted cell runs over the line end, but a row has to be one line")
@@ -685,10 +665,11 @@ test "quoted cells work within a line, and a rules file needs no last line end" 
     2027-01-07T03:01:00Z,true
     2027-01-07T03:02:00Z,true
     """
-  expect_verdicts(high_rules.trim(), series, expected)
+  expect_table(high_rules.trim(), series, expected)
 }
 
-test "every command warns of a reading that's thrown away, and answers as before" with scenarios {
+test "every command warns of a reading that's thrown away, and judges it as a blank"
+    with scenarios {
   rules = """
     tick 1m
     sensor x from 0 to 50 step 0.01
@@ -710,8 +691,7 @@ test "every command warns of a reading that's thrown away, and answers as before
     2027-01-07T03:02:00Z,false,false
     """
   warning = "tremor: warning: 1 reading of x is above its range, first at 2027-01-07T03:01:00Z\n"
-  with_tool(() => {
-    write_file("rules", rules)
+  with_rules(rules, () => {
     for command in replays {
       write_file("series", "{series.replace(",90", ",")}\n")
       with_a_blank = run_command(command)
@@ -745,13 +725,12 @@ test "a sensor that no rule uses is warned of, but not a range's ends or a gap" 
     """
   warning =
     "tremor: warning: 2 readings of tilt are below its range, first at 2027-01-07T03:01:00Z\n"
-  expect_verdicts(rules, series, expected, warning)
+  expect_table(rules, series, expected, warnings: warning)
 }
 
-test "input that's refused gets only its error" with scenarios {
-  with_tool(() => {
-    write_file("rules", "tick 1m sensor x from 0 to 50 step 1 rule high = x > 4.5")
-    write_file("series", "time,x\n2027-01-07T03:00:00Z,90\n")
+test "input that's refused gets only its error, and no warning" with scenarios {
+  rules = "tick 1m sensor x from 0 to 50 step 1 rule high = x > 4.5"
+  with_files(rules, "time,x\n2027-01-07T03:00:00Z,90\n", () => {
     expect run_command("run --every 7m rules series")
       == refusal("--every has to divide a day evenly")
     write_file("series", "time,x\n2027-01-07T03:00:00Z,90\nnoon,90\n")
@@ -768,9 +747,7 @@ test "every command warns of just the readings that the model throws away" (
 ) with scenarios {
   sample = random_sample(seed)
   history = sample.history[..1 + seed % 60]
-  with_tool(() => {
-    write_file("rules", sample.rules)
-    write_file("series", series_text(history, first_second))
+  with_files(sample.rules, series_text(history, first_second), () => {
     for command in replays {
       replayed = run_command(command)
       expect replayed.exit_code == 0 and replayed.stderr == warnings_text(history, first_second)
@@ -795,12 +772,11 @@ test "an accent may be a separate character, in the rules or in a header" with s
     2027-01-07T03:00:00Z,true,false
     2027-01-07T03:01:00Z,false,true
     """
-  expect_verdicts(rules, series, expected)
+  expect_table(rules, series, expected)
 }
 
 test "two spellings of a name are a name defined twice, or a repeated column" with scenarios {
-  with_tool(() => {
-    write_file("rules", "tick 1m\nsensor órói\nsensor o\u{301}ro\u{301}i\nrule high = órói > 4.5\n")
+  with_rules("tick 1m\nsensor órói\nsensor o\u{301}ro\u{301}i\nrule high = órói > 4.5\n", () => {
     expect run_command("compile rules") == refusal("rules:3:8: `órói` is already defined")
     write_file("rules", "tick 1m sensor órói, oroi, Órói rule high = órói > 4.5")
     write_file("series", "time,Órói,oroi,órói,o\u{301}ro\u{301}i\n2027-01-07T03:00:00Z,0,0,9,0\n")
@@ -850,7 +826,7 @@ test "however each use of a name is spelled, it's read and printed as the compos
   name: List<u8>,
   seed: u32,
 ) with scenarios {
-  with_tool(() => {
+  with_samples(() => {
     var rng = random.new(seed)
     composed = spell(name, _ => 0)
     expected = answers(() => composed)
@@ -860,14 +836,13 @@ test "however each use of a name is spelled, it's read and printed as the compos
 }
 
 test "a column with no accents, or in another case, is another name's" with scenarios {
-  with_tool(() => {
-    write_file("rules", "tick 1m sensor órói rule high = órói > 4.5")
-    write_file("series", "time,oroi,O\u{301}ro\u{301}i\n2027-01-07T03:00:00Z,0,0\n")
+  rules = "tick 1m sensor órói rule high = órói > 4.5"
+  with_files(rules, "time,oroi,O\u{301}ro\u{301}i\n2027-01-07T03:00:00Z,0,0\n", () => {
     expect run_command("run rules series") == refusal("series:1: there's no column called `órói`")
   })
 }
 
-test "one value takes its byte, in the listing, the C and a check" with scenarios {
+test "a memory of one value is worded in the singular, wherever it's printed" with scenarios {
   expected = """
     Update program, run once every 60s
       values  step
@@ -878,9 +853,7 @@ test "one value takes its byte, in the listing, the C and a check" with scenario
 
     Memory: 1 value, which takes 1 byte on a station
     """
-  with_tool(() => {
-    write_file("rules", high_rules)
-    write_file("series", "time,x\n2027-01-07T03:00:00Z,0\n")
+  with_files(high_rules, "time,x\n2027-01-07T03:00:00Z,0\n", () => {
     expect run_command("compile rules") == CommandResult { stdout: "{expected}\n" }
     for command in ["compile --c rules", "check rules series"] {
       expect run_command(command).stdout

@@ -96,7 +96,7 @@ test "a range is counted in steps" {
   expect book.sensors[1] == Sensor { name: "y" }
 }
 
-test "a mistake in a range is reported on its line, with that word" {
+test "a mistake in a range is reported on its line, by a message that says range" {
   too_many_digits = BadRange.too_many_digits.message
   (range, expected) = each(
     ("from 0 to 1 step 0", "10: a range's step has to be positive"),
