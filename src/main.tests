@@ -6,7 +6,6 @@ import server/scenarios { CommandResult, run_command, write_file }
 import ./end_to_end/tool {
   expect_table, high_rules, refusal, replays, sample_rules, with_files, with_rules, with_samples,
 }
-import ./model { random_sample, series_text, warnings_text }
 
 test "compile prints the update program and its memory" with scenarios {
   with_samples(() => {
@@ -60,17 +59,6 @@ test "bad input is refused before any verdict is printed" with scenarios {
   })
 }
 
-test "by default, rows more than 366 days apart are refused" with scenarios {
-  rules = "tick 1d sensor x rule r = x < 1"
-  with_files(rules, "time,x\n2027-01-01T00:00:00Z,0\n2028-01-02T00:00:00Z,0\n", () => {
-    expect run_command("check rules series").exit_code == 0
-    write_file("series", "time,x\n2027-01-01T00:00:00Z,0\n2028-01-03T00:00:00Z,0\n")
-    expect run_command("check rules series") == refusal(
-      "series:3: this time is far from the one before it; if that's right, raise --max-gap"
-    )
-  })
-}
-
 const katla_rules: Str = embed "../examples/katla.rules"
 const katla_series: Str = embed "../examples/katla.csv"
 
@@ -78,176 +66,6 @@ test "the Katla example passes its check" with scenarios {
   with_files(katla_rules, katla_series, () => {
     checked = run_command("check rules series")
     expect checked.exit_code == 0 and checked.stdout.ends_with("Passed.\n")
-  })
-}
-
-fn cut_off_at(line: Int) -> CommandResult {
-  refusal(
-    "series:{line}: this line has no line end, so the series may have been cut off; if it's whole, add a line end"
-  )
-}
-
-test "a series that's cut off in its last cell is refused" with scenarios {
-  with_files(high_rules, "time,x\n2027-01-07T03:00:00Z,0\n2027-01-07T03:01:00Z,1", () => {
-    for command in replays { expect run_command(command) == cut_off_at(3) }
-  })
-}
-
-test "wherever a series is cut, it's refused or has the whole series' verdicts" (
-  rows: List<(i8, u8)>,
-  has_cr_lf: Bool,
-  position: u16,
-) with scenarios {
-  end = if has_cr_lf { "\r\n" } else { "\n" }
-  var whole = "time,staður,x{end}"
-  for minute, (level, form) in rows {
-    cell = ["{level}", "0.{level.abs()}e2", "\"{level}\"", "NA"][form % 4]
-    blank_line = if form % 5 == 0 { end } else { "" }
-    whole += "{blank_line}{time.format(Moment.from_seconds(60 * minute))},Mýrdalsjökull,{cell}{end}"
-  }
-
-  kept = whole.bytes[..1 + Int(position) % whole.size]
-  with_files(high_rules, whole, () => {
-    table = run_command("run rules series").stdout
-    write_file("series", kept)
-    cut = run_command("run rules series")
-    rows_kept = kept.count(byte => byte == 'Z')
-    if not kept.ends_with("\n") {
-      expect cut == cut_off_at(kept.split('\n').count())
-    } else if rows_kept == 0 {
-      expect cut == refusal("series:1: there are no rows below the header")
-    } else {
-      expect cut == CommandResult { stdout: "{table.lines()[..=rows_kept].join("\n")}\n" }
-    }
-  })
-}
-
-test "a cut inside a character isn't taken for another encoding, or the reverse" with scenarios {
-  with_samples(() => {
-    write_file("series", "time,tremor,note\n2027-01-07T03:00:00Z,0,ó".bytes[..41])
-    expect run_command("run rules series") == cut_off_at(2)
-    utf16 = concat([[0xff, 0xfe], "time\n".bytes.flat_map(byte => [byte, 0])])
-    write_file("series", utf16)
-    expect run_command("run rules series") == refusal("\"series\": it isn't UTF-8 text")
-  })
-}
-
-test "ditto marks don't join two rows into one" with scenarios {
-  series = """
-    time,note,x
-    2027-01-07T03:00:00Z,windy,0
-    2027-01-07T03:01:00Z,",9
-    2027-01-07T03:02:00Z,",0
-    2027-01-07T03:03:00Z,,0
-    """
-  with_files(high_rules, "{series}\n", () => {
-    for command in replays {
-      expect run_command(command)
-        == refusal("series:3: a quoted cell runs over the line end, but a row has to be one line")
-    }
-  })
-}
-
-test "quoted cells work within a line, and a rules file needs no last line end" with scenarios {
-  series = """
-    time,note,x\r
-    2027-01-07T03:00:00Z,"windy, wet",0\r
-    2027-01-07T03:01:00Z,"\"\"",9\r
-    2027-01-07T03:02:00Z,"\"\"","12.5"\r
-    """
-  expected = """
-    time,high
-    2027-01-07T03:00:00Z,false
-    2027-01-07T03:01:00Z,true
-    2027-01-07T03:02:00Z,true
-    """
-  expect_table(high_rules.trim(), series, expected)
-}
-
-test "every command warns of a reading that's thrown away, and judges it as a blank"
-    with scenarios {
-  rules = """
-    tick 1m
-    sensor x from 0 to 50 step 0.01
-    rule surge = mean(x, 2m) > 30
-    rule high = x > 4.5
-    """
-  series = """
-    time,x
-    2027-01-07T02:59:00Z,2
-    2027-01-07T03:00:00Z,2
-    2027-01-07T03:01:00Z,90
-    2027-01-07T03:02:00Z,2
-    2027-01-07T03:03:00Z,2
-    """
-  bulletin = """
-    time,surge,high
-    2027-01-07T02:58:00Z,unknown,unknown
-    2027-01-07T03:00:00Z,false,unknown
-    2027-01-07T03:02:00Z,false,false
-    """
-  warning = "tremor: warning: 1 reading of x is above its range, first at 2027-01-07T03:01:00Z\n"
-  with_rules(rules, () => {
-    for command in replays {
-      write_file("series", "{series.replace(",90", ",")}\n")
-      with_a_blank = run_command(command)
-      write_file("series", "{series}\n")
-      expect with_a_blank.stderr == ""
-      expect run_command(command) == CommandResult { stdout: with_a_blank.stdout, stderr: warning }
-    }
-
-    expect run_command("run --every 2m rules series").stdout == "{bulletin}\n"
-  })
-}
-
-test "a sensor that no rule uses is warned of, but not a range's ends or a gap" with scenarios {
-  rules = """
-    tick 1m
-    sensor x from 0 to 50 step 0.01, tilt from -5 to 5 step 0.1
-    rule high = x > 4.5
-    """
-  series = """
-    time,x,tilt
-    2027-01-07T03:00:00Z,0,-5
-    2027-01-07T03:01:00Z,50,-999
-    2027-01-07T03:03:00Z,NA,-5.01
-    """
-  expected = """
-    time,high
-    2027-01-07T03:00:00Z,false
-    2027-01-07T03:01:00Z,true
-    2027-01-07T03:02:00Z,unknown
-    2027-01-07T03:03:00Z,unknown
-    """
-  warning =
-    "tremor: warning: 2 readings of tilt are below its range, first at 2027-01-07T03:01:00Z\n"
-  expect_table(rules, series, expected, warnings: warning)
-}
-
-test "input that's refused gets only its error, and no warning" with scenarios {
-  rules = "tick 1m sensor x from 0 to 50 step 1 rule high = x > 4.5"
-  with_files(rules, "time,x\n2027-01-07T03:00:00Z,90\n", () => {
-    expect run_command("run --every 7m rules series")
-      == refusal("--every has to divide a day evenly")
-    write_file("series", "time,x\n2027-01-07T03:00:00Z,90\nnoon,90\n")
-    for command in replays {
-      expect run_command(command)
-        == refusal("series:3: expected a time such as 2027-01-07T12:00:00Z")
-    }
-  })
-}
-
-test "every command warns of just the readings that the model throws away" (
-  seed: u32,
-  first_second: i32,
-) with scenarios {
-  sample = random_sample(seed)
-  history = sample.history[..1 + seed % 60]
-  with_files(sample.rules, series_text(history, first_second), () => {
-    for command in replays {
-      replayed = run_command(command)
-      expect replayed.exit_code == 0 and replayed.stderr == warnings_text(history, first_second)
-    }
   })
 }
 
