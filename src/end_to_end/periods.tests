@@ -106,6 +106,37 @@ test "a period that the series only partly covers is never reported as quiet" wi
   expect_table(rules, series, expected, options: "--every 1h")
 }
 
+test "a late start, a blank and an outage each leave their periods unknown" with scenarios {
+  rules = """
+    tick 1m
+    sensor x
+    rule high = x > 4.5
+    """
+  series = """
+    time,x
+    2027-01-07T03:01:00Z,1
+    2027-01-07T03:02:00Z,1
+    2027-01-07T03:03:00Z,1
+    2027-01-07T03:04:00Z,1
+    2027-01-07T03:05:00Z,
+    2027-01-07T03:09:00Z,6
+    2027-01-07T03:10:00Z,1
+    2027-01-07T03:11:00Z,1
+    2027-01-07T03:12:00Z,1
+    """
+  expected = """
+    time,high
+    2027-01-07T03:00:00Z,unknown
+    2027-01-07T03:02:00Z,false
+    2027-01-07T03:04:00Z,unknown
+    2027-01-07T03:06:00Z,unknown
+    2027-01-07T03:08:00Z,true
+    2027-01-07T03:10:00Z,false
+    2027-01-07T03:12:00Z,unknown
+    """
+  expect_table(rules, series, expected, options: "--every 2m")
+}
+
 test "windows, measures and since reach across periods" with scenarios {
   rules = """
     tick 1m

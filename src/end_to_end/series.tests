@@ -20,6 +20,20 @@ test "by default, rows more than 366 days apart are refused" with scenarios {
   })
 }
 
+test "a gap may be as long as --max-gap, and no longer" with scenarios {
+  series = """
+    time,x
+    2027-01-07T03:00:00Z,1
+    2027-01-07T03:02:00Z,6
+    2027-01-07T03:05:00Z,1
+    """
+  with_files(high_rules, "{series}\n", () => {
+    expect run_command("run --max-gap 2m rules series") == refusal(
+      "series:4: this time is far from the one before it; if that's right, raise --max-gap"
+    )
+  })
+}
+
 test "a series that's cut off in its last cell is refused" with scenarios {
   with_files(high_rules, "time,x\n2027-01-07T03:00:00Z,0\n2027-01-07T03:01:00Z,1", () => {
     for command in replays { expect run_command(command) == cut_off_at(3) }

@@ -61,6 +61,32 @@ test "an accent may be a separate character, in the rules or in a header" with s
   expect_table(rules, series, expected)
 }
 
+test "a measure rounds the readings of a sensor that's spelled in two ways" with scenarios {
+  rules = """
+    tick 1m
+    sensor not\u{323} from -1 to 1 step 0.1
+    rule low = mean(no\u{1e6d}, 1m) <= -0.2
+    rule jumped = change(not\u{323}, 1m) >= 0.5
+    """
+  series = """
+    time,no\u{1e6d}
+    2027-01-07T03:00:00Z,-0.15
+    2027-01-07T03:01:00Z,-0.14
+    2027-01-07T03:02:00Z,-0.25
+    2027-01-07T03:03:00Z,0.15
+    2027-01-07T03:04:00Z,-1
+    """
+  expected = """
+    time,low,jumped
+    2027-01-07T03:00:00Z,true,unknown
+    2027-01-07T03:01:00Z,false,false
+    2027-01-07T03:02:00Z,true,false
+    2027-01-07T03:03:00Z,false,true
+    2027-01-07T03:04:00Z,true,false
+    """
+  expect_table(rules, series, expected)
+}
+
 test "two spellings of a name are a name defined twice, or a repeated column" with scenarios {
   with_rules("tick 1m\nsensor órói\nsensor o\u{301}ro\u{301}i\nrule high = órói > 4.5\n", () => {
     expect run_command("compile rules") == refusal("rules:3:8: `órói` is already defined")
