@@ -1,15 +1,9 @@
-import ./measure { Gauge, Kind }
-import ./range { Range }
+import ./literals { exact, gauge_of }
+import ./measure { Kind }
 import ./timer { Span }
 
-fn exact(text: Str) -> Fraction { Fraction.read(text) else panic("expected a number") }
-
 fn measure_of(kind: Kind, span: Span, high: Str, step: Str) -> Measure {
-  Measure {
-    kind,
-    gauge: Gauge { sensor: 0, range: Frozen.of(Range(exact("0"), exact(high), exact(step))) },
-    span,
-  }
+  Measure { kind, gauge: gauge_of("0", high, step), span }
 }
 
 fn weights(left: Measure, number: Str, right: Measure? = none) -> (Int, Int)? {

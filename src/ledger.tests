@@ -1,6 +1,5 @@
-import ./fraction { Fraction }
+import ./literals { gauge_of }
 import ./measure { Kind }
-import ./range { Range }
 
 type ShortSpan = Int where 1 <= it <= 12
 
@@ -9,9 +8,7 @@ test "a ledger's bounds are those of its readings, with the range's ends for the
   kind: Kind,
   span: ShortSpan,
 ) {
-  range =
-    Range(Fraction { numerator: -128 }, Fraction { numerator: 127 }, Fraction { numerator: 1 })
-  gauge = Gauge { sensor: 0, range: Frozen.of(range) }
+  gauge = gauge_of("-128", "127", "1")
   var ledger = Ledger(gauge), lows = List.filled(span + 1, -128), highs = List.filled(span + 1, 127)
   for reading in readings {
     ledger.record(if reading is some(steps) { Int(steps) } else { none })

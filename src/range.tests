@@ -1,10 +1,5 @@
+import ./literals { range_of }
 import ./rounding_cases { random_cases }
-
-fn range_of(first: Str, second: Str, step: Str) -> Range {
-  [a, b, c] =
-    [first, second, step].filter_map(text => Fraction.read(text)) else panic("expected numbers")
-  Range(a, b, c)
-}
 
 test "a tie goes away from zero, even if its float is a little nearer to zero" {
   range = range_of("-1", "1", "0.1")

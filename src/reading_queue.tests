@@ -1,11 +1,9 @@
-import ./fraction { Fraction }
-import ./measure { Gauge, Kind }
-import ./range { Range }
+import ./literals { gauge_of }
+import ./measure { Kind }
 
 // The range is from -10 to 100, and the queue is longer than the measure's two ticks.
 fn bounds_after(kind: Kind, readings: [Steps?]) -> (Int, Int) {
-  range = Range(Fraction { numerator: -10 }, Fraction { numerator: 100 }, Fraction { numerator: 1 })
-  measure = Measure { kind, gauge: Gauge { sensor: 0, range: Frozen.of(range) }, span: 2 }
+  measure = Measure { kind, gauge: gauge_of("-10", "100", "1"), span: 2 }
   var queue = ReadingQueue(3), bounds = measure.widest()
   for reading in readings {
     queue.record(reading)

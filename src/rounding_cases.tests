@@ -1,7 +1,7 @@
 // Makes ranges of any size and fineness, with levels that are hard to round and the step for each.
 // The levels come from decimal text, and share no arithmetic with the code.
 import random
-import ./fraction { Fraction }
+import ./literals { range_of }
 import ./range { Range }
 
 pub fn random_cases(seed: u32) -> (Range, List<(F64, Int?)>) {
@@ -24,7 +24,7 @@ pub fn random_cases(seed: u32) -> (Range, List<(F64, Int?)>) {
   }
 
   mirrored = cases.map(((level, steps)) => (-level, steps.map(count => -count)))
-  (Range(exact("-{end}"), exact(end), exact("{units}e-{places}")), cases + mirrored)
+  (range_of("-{end}", end, "{units}e-{places}"), cases + mirrored)
 }
 
 fn below_a_power(edit rng: random.Rng, max_digits: Int) -> Int {
@@ -33,5 +33,4 @@ fn below_a_power(edit rng: random.Rng, max_digits: Int) -> Int {
 }
 
 fn float(text: Str) -> F64 { text.to_float() else panic("expected a number") }
-fn exact(text: Str) -> Fraction { Fraction.read(text) else panic("expected at most 18 digits") }
 fn next_to(level: F64, offset: Int) -> F64 { F64.from_bits(u64(Int(level.bits()) + offset)) }
