@@ -14,6 +14,8 @@ import subprocess
 from decimal import Decimal
 from pathlib import Path
 
+FIRST_NEW_SEED = int(os.environ.get("SEED", random.getrandbits(32)))
+
 DRIVER = r"""
 #define _DEFAULT_SOURCE
 #include <stdio.h>
@@ -149,64 +151,85 @@ def compare(conditions, xs, ys, builds=(build_as_printed, build_fenced), sensors
             assert row.split(",", 1)[1] == verdicts, f"{rules}monitor: {row}\nC: {verdicts}"
 
 
+def c_with_one_queue():
+    Path("rules").write_text("tick 1s sensor x, y rule r = x < 1 4s ago")
+    return output_of(os.environ["PROGRAM"], "compile", "--c", "rules")
+
+
+def test_random_conditions_and_measures():
+    for seed in [*range(4), *range(FIRST_NEW_SEED, FIRST_NEW_SEED + 4)]:
+        print("seed", seed, flush=True)
+        rng = random.Random(seed)
+        conditions = [random_condition(rng, 1 + at % 4) for at in range(80)]
+        compare(conditions, random_levels(rng, 2000), random_levels(rng, 2000))
+
+        conditions = [random_inequality(rng) for _ in range(30)] + conditions[:4]
+        xs, ys = ([float(level) + rng.randint(-4, 4) / 20 for level in random_levels(rng, 2000)]
+                  for _ in "xy")
+        compare(conditions, xs, ys, sensors="x from -0.25 to 2 step 0.25, y from 0 to 2.1 step 0.1")
+
+
+def test_windows_fill_and_empty_on_both_sides_of_each_change_in_a_counters_width():
+    conditions = ["x > 1 within 4294967295s", "x < 1e20", "x > -2.5e-7"]
+    for span in (255, 256, 65535, 65536):
+        conditions += [f"x > 0.{span} for {span}s", f"x > 0.{span} {span}s ago",
+                       f"x > 0.{span} for {span}s of {span}s", f"x > 0.{span} for 1s of {span}s"]
+    levels = ["2"] * 65540 + ["nan"] + ["0"] * 65540
+    compare(conditions, levels, levels)
+
+
+def test_the_longest_queue_wraps_at_the_last_32_bit_number():
+    # As printed, it's too large for the stack.
+    levels = ["2", "2", "0", "nan", "2", "0", "0", "2", "0"]
+    compare(["x > 1 4294967295s ago", "x > 1 2s ago", "x > 1 for 3s of 4294967295s"],
+            levels, levels, builds=[build_fenced])
+
+
+def test_a_reading_that_equals_a_threshold_is_neither_above_nor_below_it():
+    levels = ["0.1", "0.3", "-0.3", "0", "5e-324", "2.2250738585072014e-308",
+              "1.7976931348623157e308"]
+    compare([f"x {relation} {level}" for level in levels for relation in "<>"], levels, levels,
+            builds=[build_as_printed, *builds_with_other_precisions()])
+
+
+def test_levels_at_and_beside_a_tie_round_alike_at_any_precision():
+    rng = random.Random(FIRST_NEW_SEED)
+    for step, most in [("0.1", 10), ("7e-18", 10**14), ("1e-7", 10**9), ("3", 333_333_333_333_333)]:
+        step = Decimal(step)
+        multiples = [step * count for count in [0, 1, most, *rng.sample(range(-most, most), 20)]]
+        levels = levels_around_ties(step, multiples)
+        compare([f"mean(x, 1s) >= {multiple}" for multiple in multiples], levels, levels,
+                builds=[build_as_printed, build_fenced, *builds_with_other_precisions()],
+                sensors=f"x from {-step * most} to {step * most} step {step}, y")
+
+
+def test_both_sides_of_a_comparison_come_near_the_64_bit_limits():
+    # They come within 3% of 2^63, in each direction.
+    end = 10**15 - 1
+    levels = [end] * 9001 + ["nan"] + [-end] * 9001 + [end - 1] * 9001
+    compare([f"mean(x, 9000s) >= {end}", f"mean(x, 9000s) <= -{end}",
+             "mean(x, 1s) > mean(y, 9000s)", "change(x, 9000s) < 2 * mean(y, 9000s)"],
+            levels, levels,
+            sensors=f"x from -{end} to {end} step 1, y from -{end} to {end} step 1")
+
+
+def test_the_fence_crashes_a_queue_that_is_one_byte_too_short():
+    build_fenced(c_with_one_queue().replace("uint8_t queue1[2];", "uint8_t queue1[1];"), 1)
+    assert subprocess.run("./station", input=b"").returncode < 0
+
+
+def test_fast_math_is_refused_since_it_would_drop_the_test_for_nan():
+    Path("monitor.c").write_text(c_with_one_queue())
+    command = ["cc", "-ffast-math", "-c", "monitor.c"]
+    refused = subprocess.run(command, capture_output=True, text=True)
+    assert refused.returncode != 0 and "a NaN would count as a real reading" in refused.stderr
+
+
 if not shutil.which("cc"):
     Path(os.environ["SKIP_FILE"]).write_text("there's no C compiler")
     raise SystemExit
 
-first_new_seed = int(os.environ.get("SEED", random.getrandbits(32)))
-for seed in [*range(4), *range(first_new_seed, first_new_seed + 4)]:
-    print("seed", seed, flush=True)
-    rng = random.Random(seed)
-    conditions = [random_condition(rng, 1 + at % 4) for at in range(80)]
-    compare(conditions, random_levels(rng, 2000), random_levels(rng, 2000))
-
-    conditions = [random_inequality(rng) for _ in range(30)] + conditions[:4]
-    xs, ys = ([float(level) + rng.randint(-4, 4) / 20 for level in random_levels(rng, 2000)]
-              for _ in "xy")
-    compare(conditions, xs, ys, sensors="x from -0.25 to 2 step 0.25, y from 0 to 2.1 step 0.1")
-
-# Fill and empty the windows on both sides of each change in a counter's width.
-conditions = ["x > 1 within 4294967295s", "x < 1e20", "x > -2.5e-7"]
-for span in (255, 256, 65535, 65536):
-    conditions += [f"x > 0.{span} for {span}s", f"x > 0.{span} {span}s ago",
-                   f"x > 0.{span} for {span}s of {span}s", f"x > 0.{span} for 1s of {span}s"]
-levels = ["2"] * 65540 + ["nan"] + ["0"] * 65540
-compare(conditions, levels, levels)
-
-# The longest queue, whose cursor reaches the last 32-bit number. It's too large for the stack.
-levels = ["2", "2", "0", "nan", "2", "0", "0", "2", "0"]
-compare(["x > 1 4294967295s ago", "x > 1 2s ago", "x > 1 for 3s of 4294967295s"], levels, levels,
-        builds=[build_fenced])
-
-# A reading that equals a threshold is neither above it nor below it.
-levels = ["0.1", "0.3", "-0.3", "0", "5e-324", "2.2250738585072014e-308", "1.7976931348623157e308"]
-compare([f"x {relation} {level}" for level in levels for relation in "<>"], levels, levels,
-        builds=[build_as_printed, *builds_with_other_precisions()])
-
-# A level at a tie, or a float away from one, is rounded alike whatever the compiler's precision.
-rng = random.Random(first_new_seed)
-for step, most in [("0.1", 10), ("7e-18", 10**14), ("1e-7", 10**9), ("3", 333_333_333_333_333)]:
-    step = Decimal(step)
-    multiples = [step * count for count in [0, 1, most, *rng.sample(range(-most, most), 20)]]
-    levels = levels_around_ties(step, multiples)
-    compare([f"mean(x, 1s) >= {multiple}" for multiple in multiples], levels, levels,
-            builds=[build_as_printed, build_fenced, *builds_with_other_precisions()],
-            sensors=f"x from {-step * most} to {step * most} step {step}, y")
-
-# Both sides come within 3% of 2^63, in each direction.
-end = 10**15 - 1
-levels = [end] * 9001 + ["nan"] + [-end] * 9001 + [end - 1] * 9001
-compare([f"mean(x, 9000s) >= {end}", f"mean(x, 9000s) <= -{end}", "mean(x, 1s) > mean(y, 9000s)",
-         "change(x, 9000s) < 2 * mean(y, 9000s)"], levels, levels,
-        sensors=f"x from -{end} to {end} step 1, y from -{end} to {end} step 1")
-
-# The fence works: a queue that's one byte too short crashes.
-Path("rules").write_text("tick 1s sensor x, y rule r = x < 1 4s ago")
-source = output_of(os.environ["PROGRAM"], "compile", "--c", "rules")
-build_fenced(source.replace("uint8_t queue1[2];", "uint8_t queue1[1];"), 1)
-assert subprocess.run("./station", input=b"").returncode < 0
-
-# Fast math would drop the test for NaN, so it's refused.
-Path("monitor.c").write_text(source)
-refused = subprocess.run(["cc", "-ffast-math", "-c", "monitor.c"], capture_output=True, text=True)
-assert refused.returncode != 0 and "a NaN would count as a real reading" in refused.stderr
+for name, case in list(globals().items()):
+    if name.startswith("test_"):
+        print(name, flush=True)
+        case()
