@@ -9,15 +9,15 @@ import ./playback { Playback, could_have_happened, history_is_refined, matches_t
 import ./reading { Readings }
 import ./recording { Recording }
 import ./rulebook { Id, Rulebook }
-import ./timeline
 import ./verdict { Verdict, either }
+import ./verdict_table { VerdictTable, expected_header }
 
 pub fn print(book: Rulebook, series: Recording, period: Period) {
   proved require series.sensor_count == book.sensors.size and series.tick_ms == period.tick_ms
   claim never panics
   claim if succeeds { io.printed() == expected_table(book, series, period) }
 
-  var playback = Playback(compiler.compile(book), series), batch = timeline.header(book)
+  var playback = Playback(compiler.compile(book), series), table = VerdictTable(book)
   spec var end = period.start_micros(series.start.micros())
   while playback.ticks <= series.last_tick() {
     invariant identical(playback.series, series) and is_translation(playback.monitor.program, book)
@@ -25,19 +25,16 @@ pub fn print(book: Rulebook, series: Recording, period: Period) {
     invariant playback.ticks > series.last_tick()
       or end == period.start_micros(series.micros_at(playback.ticks))
     invariant io.printed() is some(out)
-      and out + batch.bytes == table_of(starts_until(end, series, period), book, series, period)
+      and out + table.batch.bytes
+        == table_of(starts_until(end, series, period), book, series, period)
 
     start = period.start_of(series.moment_at(playback.ticks))
     prove start.micros() == end
-    add_row(edit batch, start, play_period(edit playback, book, period, start))
+    table.add_row(start, play_period(edit playback, book, period, start))
     spec end += period.length.micros()
-    if batch.size >= timeline.batch_bytes {
-      timeline.write(batch)
-      batch.clear()
-    }
   }
 
-  timeline.write(batch)
+  table.flush()
 }
 
 // Plays the period's ticks, and returns a cell for each rule.
@@ -105,18 +102,4 @@ fn is_covered(series: Recording, period: Period, start: Moment) -> Bool {
   tick = Duration.from_ms(series.tick_ms)
   series.start - start < tick
     and series.moment_at(series.last_tick()) - start >= period.length - tick
-}
-
-fn add_row(edit text: Text, start: Moment, cells: [Verdict]) {
-  claim text.bytes == (old text).bytes + expected_row(start.micros(), cells)
-
-  text.add("{time.Timestamp.of(start)}")
-  spec stamped = text.bytes
-  for at, cell in cells {
-    invariant text.bytes == stamped + cells[..at].flat_map(each => [','] + each.word.bytes)
-
-    text.add(",{cell.word}")
-  }
-
-  text.add("\n")
 }

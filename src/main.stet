@@ -7,6 +7,7 @@ import ./bulletin
 import ./compiler { is_translation }
 import ./discards
 import ./listing
+import ./output
 import ./parser
 import ./period { Period }
 import ./program { Program }
@@ -131,7 +132,7 @@ fn print_program(options: Compile) {
 
   book = read_rules(options.rules)
   program = compiler.compile(book)
-  if options.c { print(station.render(program, book)) } else { print_listing(program, book) }
+  if options.c { output.print(station.render(program, book)) } else { print_listing(program, book) }
 }
 
 fn print_listing(program: Program, book: Rulebook) {
@@ -142,7 +143,7 @@ fn print_listing(program: Program, book: Rulebook) {
     }
   }
 
-  print(listing.render(program, book, station.declared_bytes(program)))
+  output.print(listing.render(program, book, station.declared_bytes(program)))
 }
 
 fn print_check(replay: Replay) -> audit.Report {
@@ -151,7 +152,7 @@ fn print_check(replay: Replay) -> audit.Report {
   program = compiler.compile(book)
   print_listing(program, book)
   report = audit.check(program, book, series)
-  print("\n{report.render()}")
+  output.print("\n{report.render()}")
   report
 }
 
@@ -177,8 +178,6 @@ fn print_bulletin(replay: Replay, length: Duration) {
   period = Period(length, book.tick_ms) catch e { fail BadInput { message: "--every {e.message}" } }
   bulletin.print(book, read_series(replay, book), period)
 }
-
-fn print(text: Str) { io.with_stdout(add => add(text)) }
 
 fn read_rules(file: cli.File) -> Rulebook {
   text = io.read_text(file.path())

@@ -1,4 +1,5 @@
-// Reads a rules file. README.md describes the language, whose grammar is:
+// Reads a rules file, whose words and numerals come from words.stet. README.md describes the
+// language, and this is its grammar:
 //
 //   file        = "tick" duration statement*
 //   statement   = "sensor" declaration ("," declaration)* | ("let" | "rule") name "=" condition
@@ -13,7 +14,6 @@
 //   measure     = ("mean" | "change") "(" sensor "," duration ")"
 import decimal
 import scan
-import unicode
 import ./fraction { Fraction }
 import ./inequality { Inequality, Terms }
 import ./measure { Gauge, Kind, Measure }
@@ -21,11 +21,7 @@ import ./range { BadRange, Range }
 import ./reading { Comparison, Level, Relation, Sensor, Threshold }
 import ./rulebook { Condition, Id, Named, Rulebook, TickMs }
 import ./timer { Span }
-
-const reserved: List<Text> = [
-  "tick", "sensor", "let", "rule", "not", "and", "or", "for", "of", "within", "ago", "ever", "once",
-  "since", "time",
-]
+import ./words { Numeral }
 
 const digits = ascii_set("0123456789")
 const beyond_a_station = "these numbers are too large or too fine for a station to compute exactly"
@@ -68,7 +64,7 @@ pub fn parse(text: Str) -> Rulebook {
 
   var input = scan.new(text.trim_prefix("\u{feff}"), scan.Comments { line: "#" })
   check_line_ends(input)
-  if not eat_keyword(edit input, "tick") {
+  if not words.accept(edit input, "tick") {
     fail error_ahead(input, "expected the time between readings first, as in `tick 1m`")
   }
 
@@ -102,7 +98,7 @@ fn check_line_ends(take input: scan.Scanner) {
 }
 
 fn Parser.statement(edit self) {
-  if @eat("sensor") {
+  if @accept("sensor") {
     loop {
       name = @new_name()
       range = read_range(edit @input)
@@ -112,8 +108,8 @@ fn Parser.statement(edit self) {
     }
   }
 
-  is_rule = @eat("rule")
-  if not is_rule and not @eat("let") {
+  is_rule = @accept("rule")
+  if not is_rule and not @accept("let") {
     fail error_ahead(@input, "expected an operator, or `sensor`, `let` or `rule`")
   }
 
@@ -126,11 +122,17 @@ fn Parser.statement(edit self) {
 }
 
 fn Parser.new_name(edit self) -> Text {
-  (start, name) = eat_name(edit @input)
-  if name.is_empty() or name[0].is_digit() { fail @input.error_at(start, "expected a name") }
-  if reserved.has(name) { fail @input.error_at(start, "`{name}` is a reserved word") }
-  if @names.has(name) { fail @input.error_at(start, "`{name}` is already defined") }
-  name
+  word = words.read(edit @input)
+  if word.is_reserved() {
+    fail @input.error_at(word.start, "`{word.text}` is a reserved word")
+  }
+
+  if not word.is_name() { fail @input.error_at(word.start, "expected a name") }
+  if @names.has(word.text) {
+    fail @input.error_at(word.start, "`{word.text}` is already defined")
+  }
+
+  word.text
 }
 
 fn Parser.condition(edit self) -> Id {
@@ -138,7 +140,7 @@ fn Parser.condition(edit self) -> Id {
   claim if succeeds { result < @conditions.size }
 
   var left = @conjunction()
-  while @eat("or") {
+  while @accept("or") {
     right = @conjunction()
     left = @add(:either(left, right))
   }
@@ -150,7 +152,7 @@ fn Parser.conjunction(edit self) -> Id {
   claim if succeeds { result < @conditions.size }
 
   var left = @since()
-  while @eat("and") {
+  while @accept("and") {
     right = @since()
     left = @add(:both(left, right))
   }
@@ -162,16 +164,16 @@ fn Parser.since(edit self) -> Id {
   claim if succeeds { result < @conditions.size }
 
   left = @term()
-  if next_word(@input) == "since" {
+  if words.peek(@input) == "since" {
     fail error_ahead(
       @input,
       "write `ever since` for all the time since, or `once since` for any of it",
     )
   }
 
-  is_ever = @eat("ever")
-  if not is_ever and not @eat("once") { return left }
-  if not @eat("since") { fail error_ahead(@input, "expected `since`") }
+  is_ever = @accept("ever")
+  if not is_ever and not @accept("once") { return left }
+  if not @accept("since") { fail error_ahead(@input, "expected `since`") }
   anchor = @term()
   if is_at_time_operator(@input) {
     fail error_ahead(@input, "use parentheses to say which `since` comes first")
@@ -183,7 +185,7 @@ fn Parser.since(edit self) -> Id {
 fn Parser.term(edit self) -> Id {
   claim if succeeds { result < @conditions.size }
 
-  if @eat("not") {
+  if @accept("not") {
     operand = @atom()
 
     // People read "not quiet for 5m" both ways, and a wrong guess would be a wrong alarm.
@@ -204,10 +206,10 @@ fn Parser.window(edit self, operand: Id) -> Condition? {
     window.is_valid_at(operand + 1) and window is not :compare(_) | :weigh(_)
   }
 
-  if @eat("within") { return :within(operand, @span()) }
-  if @eat("for") {
+  if @accept("within") { return :within(operand, @span()) }
+  if @accept("for") {
     needed = @span()
-    if not @eat("of") { return :throughout(operand, needed) }
+    if not @accept("of") { return :throughout(operand, needed) }
     before = @input
     span = @span()
     if span < needed {
@@ -219,7 +221,7 @@ fn Parser.window(edit self, operand: Id) -> Condition? {
 
   if not is_at_digit(@input) { return none }
   age = @span()
-  if not @eat("ago") { fail error_ahead(@input, "expected `ago`") }
+  if not @accept("ago") { fail error_ahead(@input, "expected `ago`") }
   :ago(operand, age)
 }
 
@@ -233,12 +235,10 @@ fn Parser.atom(edit self) -> Id {
   }
 
   if is_at_measure(@input) { return @inequality() }
-  (start, name) = eat_name(edit @input)
-  if name.is_empty() or name[0].is_digit() or reserved.has(name) {
-    fail @input.error_at(start, "expected a condition")
-  }
-
-  meaning = @names.get(name) else fail @input.error_at(start, "`{name}` isn't defined above")
+  word = words.read(edit @input)
+  if not word.is_name() { fail @input.error_at(word.start, "expected a condition") }
+  meaning =
+    @names.get(word.text) else fail @input.error_at(word.start, "`{word.text}` isn't defined above")
   match meaning {
     :condition(id) => id
     :sensor(sensor) => @comparison(sensor)
@@ -249,8 +249,8 @@ fn Parser.comparison(edit self, sensor: Size) -> Id {
   proved require sensor < @sensors.size
 
   relation = read_relation(edit @input, "a sensor")
-  (start, token) = eat_token(edit @input, is_number_char)
-  level: Level = token.to_float() else fail @input.error_at(start, "expected a number")
+  Numeral { start, text } = words.read_numeral(edit @input)
+  level: Level = text.to_float() else fail @input.error_at(start, "expected a number")
   range = @sensors[sensor].range
   @add(:compare(Comparison { sensor, range, relation, threshold: Threshold(level) }))
 }
@@ -269,12 +269,12 @@ fn Parser.inequality(edit self) -> Id {
 
 fn Parser.right_side(edit self) -> (Fraction, Measure?) {
   if is_at_measure(@input) { return (Fraction { numerator: 1 }, @measure()) }
-  (start, token) = eat_token(edit @input, is_number_char)
-  if decimal.split(token) is none {
+  Numeral { start, text } = words.read_numeral(edit @input)
+  if decimal.split(text) is none {
     fail @input.error_at(start, "expected a number or a measure")
   }
 
-  number = Fraction.read(token) else fail @input.error_at(start, beyond_a_station)
+  number = Fraction.read(text) else fail @input.error_at(start, beyond_a_station)
   if not @input.eat_token("*") { return (number, none) }
   if number.numerator <= 0 {
     fail @input.error_at(start, "a multiplier has to be positive")
@@ -290,14 +290,15 @@ fn Parser.measure(edit self) -> Measure {
       and @sensors[result.gauge.sensor].range == result.gauge.range
   }
 
-  (kind_start, word) = eat_word(edit @input)
-  kind = Kind.from_name(word) else fail @input.error_at(kind_start, "expected `mean` or `change`")
+  word = words.read(edit @input)
+  kind =
+    Kind.from_name(word.text) else fail @input.error_at(word.start, "expected `mean` or `change`")
   @input.expect_token("(")
-  (start, name) = eat_name(edit @input)
+  name = words.read(edit @input)
   some(:sensor(sensor)) =
-    @names.get(name) else fail @input.error_at(start, "expected a sensor with a range")
+    @names.get(name.text) else fail @input.error_at(name.start, "expected a sensor with a range")
   range = @sensors[sensor].range
-    else fail @input.error_at(start, "`{name}` has no range, which a measure needs")
+    else fail @input.error_at(name.start, "`{name.text}` has no range, which a measure needs")
   @input.expect_token(",")
   span = @span()
   @input.expect_token(")")
@@ -323,7 +324,7 @@ fn Parser.add(edit self, condition: Condition) -> Id {
   @conditions.size - 1
 }
 
-fn Parser.eat(edit self, keyword: Str) -> Bool { eat_keyword(edit @input, keyword) }
+fn Parser.accept(edit self, keyword: Str) -> Bool { words.accept(edit @input, keyword) }
 
 fn read_relation(edit input: scan.Scanner, after: Str) -> Relation {
   for relation in Relation.all {
@@ -335,7 +336,7 @@ fn read_relation(edit input: scan.Scanner, after: Str) -> Relation {
 
 // Its words aren't reserved, since no name can follow a sensor's.
 fn read_range(edit input: scan.Scanner) -> Frozen<Range>? {
-  if next_word(input) is not "from" | "to" | "step" { return none }
+  if words.peek(input) is not "from" | "to" | "step" { return none }
   before = input
   first = range_number(edit input, "from")
   second = range_number(edit input, "to")
@@ -346,65 +347,28 @@ fn read_range(edit input: scan.Scanner) -> Frozen<Range>? {
 
 fn range_number(edit input: scan.Scanner, keyword: Str) -> Fraction {
   // This points at where the range stops, since the next token may be lines below.
-  if not eat_keyword(edit input, keyword) {
+  if not words.accept(edit input, keyword) {
     fail input.error("expected `{keyword}`, as in the range `from 0 to 50 step 0.01`")
   }
 
   end = input.offset()
-  (start, token) = eat_token(edit input, is_number_char)
-  if decimal.split(token) is none {
+  Numeral { start, text } = words.read_numeral(edit input)
+  if decimal.split(text) is none {
     fail input.error_at(end, "expected a number after this range's `{keyword}`")
   }
 
-  Fraction.read(token) else fail input.error_at(start, BadRange.too_many_digits.message)
+  Fraction.read(text) else fail input.error_at(start, BadRange.too_many_digits.message)
 }
 
 fn duration_ms(edit input: scan.Scanner) -> Int {
-  (start, token) = eat_token(edit input, is_number_char)
-  unit_start = token.skip(0, digits)
-  (some(count), some(unit)) = (token[..unit_start].to_int(), Unit.from_name(token[unit_start..]))
+  Numeral { start, text } = words.read_numeral(edit input)
+  unit_start = text.skip(0, digits)
+  (some(count), some(unit)) = (text[..unit_start].to_int(), Unit.from_name(text[unit_start..]))
     else fail input.error_at(start, "expected a whole number of ms, s, m, h or d, as in 10m")
 
   if count == 0 { fail input.error_at(start, "a duration can't be zero") }
   count.checked_mul(unit.milliseconds) else fail input.error_at(start, "this duration is too long")
 }
-
-fn is_name_char(c: Char) -> Bool { c == '_' or c.is_digit() or unicode.is_letter(c) }
-fn is_number_char(c: Char) -> Bool { is_name_char(c) or c is '.' | '+' | '-' }
-
-// An invisible mark would make two names that look the same.
-fn is_accent(c: Char) -> Bool {
-  if c is '\u{0}'..='\u{7f}' { return false }  // This saves a search of the tables.
-  unicode.category(c) is :nonspacing_mark | :spacing_mark and not unicode.is_default_ignorable(c)
-}
-
-// Returns the token's offset too, for a message about it.
-fn eat_token(edit input: scan.Scanner, accepts: fn(Char) -> Bool) -> (Size, Text) {
-  _ = input.skip_to_token()
-  start = input.offset()
-  (start, input.eat_chars_while(accepts))
-}
-
-// Returns the composed form, so that all the spellings of a name are one name.
-fn eat_name(edit input: scan.Scanner) -> (Size, Text) {
-  (start, spelling) = eat_word(edit input)
-  (start, unicode.nfc(spelling))
-}
-
-fn eat_word(edit input: scan.Scanner) -> (Size, Text) {
-  var is_after_a_letter = false
-  eat_token(edit input, c => {
-    if is_accent(c) { return is_after_a_letter }
-    is_after_a_letter = unicode.is_letter(c)
-    is_after_a_letter or is_name_char(c)
-  })
-}
-
-fn eat_keyword(edit input: scan.Scanner, keyword: Str) -> Bool {
-  next_word(input) == keyword and input.eat_token(keyword)
-}
-
-fn next_word(take input: scan.Scanner) -> Text { eat_word(edit input).1 }
 
 fn is_at_digit(take input: scan.Scanner) -> Bool {
   input.skip_to_token() is some(byte) and byte.is_digit()
@@ -412,11 +376,12 @@ fn is_at_digit(take input: scan.Scanner) -> Bool {
 
 // `mean` and `change` can be names too, since a parenthesis never follows a name.
 fn is_at_measure(take input: scan.Scanner) -> Bool {
-  Kind.from_name(eat_word(edit input).1) is not none and input.eat_token("(")
+  kind = Kind.from_name(words.peek(input)) else return false
+  words.accept(edit input, kind.name) and input.eat_token("(")
 }
 
 fn is_at_time_operator(input: scan.Scanner) -> Bool {
-  is_at_digit(input) or next_word(input) is "for" | "within" | "ever" | "once" | "since"
+  is_at_digit(input) or words.peek(input) is "for" | "within" | "ever" | "once" | "since"
 }
 
 // Returns an error that points at the next token.

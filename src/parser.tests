@@ -1,3 +1,5 @@
+import unicode
+
 const preamble = "tick 1m\nsensor x, y\nlet a = x > 1  let b = y > 2  let c = x < 0\n"
 
 fn parse_rule(condition: Str) -> Rulebook { parse("{preamble}rule r =\n{condition}") }

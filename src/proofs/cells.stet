@@ -23,7 +23,7 @@ spec fn starts_until(end: Int, series: Recording, period: Period) -> [Int] {
 }
 
 spec fn table_of(starts: [Int], book: Rulebook, series: Recording, period: Period) -> [u8] {
-  start = starts.last() else return timeline.expected_header(book)
+  start = starts.last() else return expected_header(book)
   cells = book.rules.map(rule => expected_cell(book, series, period, start, rule.condition))
   table_of(starts[..starts.size - 1], book, series, period) + expected_row(start, cells)
 }
