@@ -1,10 +1,12 @@
 // Runs an update program. All of its memory is made at the start.
+import ./counter { Counter }
 import ./latch { Latch }
 import ./measure { Bounds }
 import ./program { Program, Step, Wire }
-import ./queue { Counter, Queue }
+import ./queue { Queue }
+import ./range { Steps }
 import ./reading { Readings }
-import ./reading_queue { ReadingQueue }
+import ./running_bounds
 import ./timer { Span, Timer }
 import ./verdict { Verdict, both }
 
@@ -12,10 +14,10 @@ import ./verdict { Verdict, both }
 type Cell =
   | verdict(Verdict)
   | timer(Timer)
-  | queue(Queue)
+  | queue(Queue<Verdict>)
   | counter(Counter)
   | latch(Latch)
-  | readings(ReadingQueue)
+  | readings(Queue<Steps?>)
   | bounds(Bounds)
 
 pub type Monitor {
@@ -73,12 +75,12 @@ pub fn Monitor.held_values(self) -> Int {
 fn Cell.new(step: Step, reach: Span) -> Cell {
   match step {
     :timer(_) => :timer(Timer(reach))
-    :queue(_) => :queue(Queue(reach))
+    :queue(_) => :queue(Queue(reach, blank: Verdict.unknown))
     :counter(_, span) => :counter(Counter(span))
     :latch(_, _) => :latch(Latch())
     :compare(_) | :both(_, _) | :within(_, _) | :ago(_, _) | :at_least(_, _, _) =>
       :verdict(:unknown)
-    :readings(_) => :readings(ReadingQueue(reach))
+    :readings(_) => :readings(Queue<Steps?>(reach, blank: none))
     :measure(_, measure) => :bounds(measure.widest())
     :weigh(_, _, _) => :verdict(:unknown)
   }
@@ -99,10 +101,12 @@ spec fn Cell.suits(self, step: Step, reach: Int) -> Bool {
     :verdict(_) => step is not :timer(_) | :queue(_) | :counter(_, _) | :latch(_, _)
       and step is not :readings(_) | :measure(_, _)
     :timer(timer) => step is :timer(_) and timer.limit == reach
-    :queue(queue) => step is :queue(_) and queue.slots.size == reach + 1
+    :queue(queue) =>
+      step is :queue(_) and queue.slots.size == reach + 1 and queue.blank == Verdict.unknown
     :counter(counter) => step is :counter(_, span) and counter.span == span
     :latch(_) => step is :latch(_, _)
-    :readings(queue) => step is :readings(_) and queue.slots.size == reach + 1
+    :readings(queue) =>
+      step is :readings(_) and queue.slots.size == reach + 1 and identical(queue.blank, none)
     :bounds(_) => step is :measure(_, _)
   }
 }
@@ -171,7 +175,7 @@ inline fn update(
     :measure(at, measure) => {
       :readings(queue) = earlier[at] else miswired()
       :bounds(bounds) = edit cell else miswired()
-      bounds = queue.advance(measure, bounds)
+      bounds = running_bounds.slide(measure, bounds, queue)
     }
     :weigh(a, b, inequality) => {
       right: Bounds? = if b is some(at) { read_bounds(earlier[at]) } else { none }

@@ -1,76 +1,45 @@
-// Keeps the latest verdicts in a ring that never grows, and counts those in a sliding window.
+// Keeps the latest verdicts, or a sensor's latest readings, in a ring that never grows.
 import ./timer { Span }
-import ./verdict { Verdict }
-import ./windows
 
-pub type Queue {
-  pub readonly slots: List<Verdict>,
+pub type Queue<T> {
+  pub readonly slots: List<T>,
   newest: Size,
-  pub readonly past: ProofOnly<List<Verdict>>,
+  pub readonly past: ProofOnly<List<T>>,
+  pub readonly blank: ProofOnly<T>,  // What it gives for the ticks before the first.
 }
   claim @newest < @slots.size
   claim every slot in 0..@slots.size {
-    @slots[slot]
-      == windows.ago(@past, @newest - slot + if slot > @newest { @slots.size } else { 0 })
+    identical(
+      @slots[slot],
+      at_age(@past, @newest - slot + if slot > @newest { @slots.size } else { 0 }, @blank),
+    )
   }
 
-// Returns a queue that can look back `reach` ticks. It has one more slot, for the current tick.
-pub fn Queue.new(reach: Span) -> Queue {
-  claim result.slots.size == reach + 1 and result.past == []
-
-  Queue { slots: List.filled(reach + 1, Verdict.unknown), newest: 0, past: proof_only([]) }
+pub spec fn at_age<T: Exact>(past: [T], age: Int, blank: T) -> T {
+  if 0 <= age < past.size { past[past.size - 1 - age] } else { blank }
 }
 
-pub fn Queue.record(edit self, verdict: Verdict) {
-  claim @past == old @past + [verdict] and @slots.size == old @slots.size
+// Returns a queue that can look back `reach` ticks. It has one more slot, for the current tick.
+pub fn Queue.new<T: Plain>(reach: Span, blank: T) -> Queue<T> {
+  claim result.slots.size == reach + 1 and result.past.size == 0 and identical(result.blank, blank)
+
+  slots = List.filled(reach + 1, blank)
+  Queue { slots, newest: 0, past: proof_only([]), blank: proof_only(blank) }
+}
+
+pub fn Queue.record<T: Plain>(edit self, item: T) {
+  claim identical(@past, old @past + [item])
+  claim @slots.size == old @slots.size and identical(@blank, old @blank)
 
   @newest = if @newest + 1 == @slots.size { 0 } else { @newest + 1 }
-  @slots[@newest] = verdict
-  @past = proof_only(@past + [verdict])
+  @slots[@newest] = item
+  @past = proof_only(@past + [item])
 }
 
-pub fn Queue.ago(self, age: Size) -> Verdict {
+pub fn Queue.ago<T: Plain>(self, age: Size) -> T {
   require age < @slots.size
-  claim result == windows.ago(@past, age)
+  claim identical(result, at_age(@past, age, @blank))
   claim never panics
 
   @slots[if age <= @newest { @newest - age } else { @newest + @slots.size - age }]
-}
-
-// Unknown ticks are in neither count.
-pub type Counter {
-  pub readonly span: Span,
-  trues: Size,
-  falses: Size,
-  pub readonly past: ProofOnly<List<Verdict>>,
-}
-  claim @trues == windows.tally(@past, @span, :yes)
-  claim @falses == windows.tally(@past, @span, :no)
-
-pub fn Counter.new(span: Span) -> Counter {
-  claim result.span == span and result.past == []
-
-  Counter { span, trues: 0, falses: 0, past: proof_only([]) }
-}
-
-// Counts the verdict that the queue has just recorded, and drops the one that has left the window.
-pub fn Counter.slide(edit self, queue: Queue) {
-  require @span < queue.slots.size
-  proved require queue.past == @past + [windows.ago(queue.past, 0)]
-  claim @past == queue.past and @span == old @span
-  claim never panics
-
-  (entering, leaving) = (queue.ago(0), queue.ago(@span))
-  if leaving == :yes { @trues -= 1 }
-  if leaving == :no { @falses -= 1 }
-  if entering == :yes { @trues += 1 }
-  if entering == :no { @falses += 1 }
-  @past = proof_only(@past + [entering])
-}
-
-pub fn Counter.at_least(self, needed: Span) -> Verdict {
-  claim result == windows.at_least(@past, needed, @span)
-  claim never panics
-
-  if @trues >= needed { :yes } else if @span - @falses < needed { :no } else { :unknown }
 }

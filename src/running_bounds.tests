@@ -4,10 +4,10 @@ import ./measure { Kind }
 // The range is from -10 to 100, and the queue is longer than the measure's two ticks.
 fn bounds_after(kind: Kind, readings: [Steps?]) -> (Int, Int) {
   measure = Measure { kind, gauge: gauge_of("-10", "100", "1"), span: 2 }
-  var queue = ReadingQueue(3), bounds = measure.widest()
+  var queue = Queue<Steps?>(3, blank: none), bounds = measure.widest()
   for reading in readings {
     queue.record(reading)
-    bounds = queue.advance(measure, bounds)
+    bounds = slide(measure, bounds, queue)
   }
 
   (bounds.least, bounds.greatest)
