@@ -92,7 +92,7 @@ fn find_needed(book: Rulebook) -> List<Bool> {
 
     if not is_needed[id] { continue }
     match condition {
-      :compare(_) | :weigh(_) => {}
+      :compare(_) | :compare_measures(_) => {}
       :opposite(a) | :within(a, _) | :throughout(a, _) | :ago(a, _) | :at_least(a, _, _) =>
         is_needed[a] = true
       :both(a, b) | :either(a, b) | :ever_since(a, b) | :once_since(a, b) => {
@@ -113,11 +113,8 @@ fn find_reaches(steps: [Step]) -> List<Span> {
 
   var reaches: List<Span> = List.filled(steps.size, 1)
   for step in steps {
-    if step is :within(store, span) | :ago(store, span) | :counter(store, span) {
-      reaches[store] = max(reaches[store], span)
-    }
-
-    if step is :measure(store, measure) { reaches[store] = max(reaches[store], measure.span) }
+    (store, span) = step.look_back() else continue
+    reaches[store] = max(reaches[store], span)
   }
 
   reaches
@@ -156,7 +153,7 @@ fn Builder.lower(edit self, condition: Condition, wires: [Wire?]) -> Wire {
 
   match condition {
     :compare(comparison) => @compare(comparison)
-    :weigh(inequality) => @weigh(inequality)
+    :compare_measures(inequality) => @compare_measures(inequality)
     :opposite(a) => wire_of(wires, a).opposite()
     :both(a, b) => @both(wire_of(wires, a), wire_of(wires, b))
     :either(a, b) => @both(wire_of(wires, a).opposite(), wire_of(wires, b).opposite()).opposite()
@@ -190,12 +187,12 @@ fn strict_relation(relation: Relation) -> Relation {
   }
 }
 
-fn Builder.weigh(edit self, inequality: Inequality) -> Wire {
+fn Builder.compare_measures(edit self, inequality: Inequality) -> Wire {
   terms = inequality.terms
   left = @measure(terms.left)
   right: Size? = if terms.right is some(measure) { @measure(measure) } else { none }
   strict = strict_relation(terms.relation)
-  step = @share(:weigh(left, right, Frozen.of(inequality.with_relation(strict))))
+  step = @share(:compare_measures(left, right, Frozen.of(inequality.with_relation(strict))))
   Wire { step, is_negated: strict != terms.relation }
 }
 

@@ -26,7 +26,7 @@ pub fn Evaluator.new(book: Rulebook) -> Evaluator {
 
   var ledgers: List<Ledger?> = List.filled(book.sensors.size, none)
   for condition in book.conditions {
-    :weigh(inequality) = condition else continue
+    :compare_measures(inequality) = condition else continue
     (left, right) = inequality.terms.gauges()
     ledgers[left.sensor] = Ledger(left)
     ledgers[right.sensor] = Ledger(right)
@@ -77,7 +77,7 @@ fn evaluate(
 
   match condition {
     :compare(comparison) => comparison.judge(readings[comparison.sensor])
-    :weigh(inequality) => {
+    :compare_measures(inequality) => {
       right = inequality.terms.right.map(measure => bounds_of(measure, ledgers))
       inequality.judge(bounds_of(inequality.terms.left, ledgers), right, history)
     }

@@ -1,10 +1,13 @@
 // Prints an update program and its memory requirement, for people to read.
 import ./compiler { is_translation }
-import ./program { Program, Wire }
+import ./program { Program, Step, Wire }
 import ./reading { Sensor }
 import ./rulebook { Rulebook }
 
 const digits = ascii_set("0123456789")
+
+// A step's name is its stem and then its position, as in `timer2`. A `v` has only a verdict.
+type Stem = v | timer | queue | readings | counter | sum | change | latch
 
 pub fn render(program: Program, book: Rulebook, bytes: Int) -> Text {
   proved require is_translation(program, book) and program.sensor_count == book.sensors.size
@@ -69,7 +72,7 @@ pub fn describe(program: Program, at: Size, sensors: [Sensor]) -> Text {
         :change => "{name} = {queue_name}[0] - {queue_name}[{measure.span}]"
       }
     }
-    :weigh(a, b, inequality) => {
+    :compare_measures(a, b, inequality) => {
       left = weighted(inequality.left_weight, step_name(program, a))
       weight = inequality.right_weight
       right = if b is some(step) { weighted(weight, step_name(program, step)) } else { "{weight}" }
@@ -85,23 +88,30 @@ fn weighted(weight: Int, name: Str) -> Text {
 pub fn step_name(program: Program, at: Size) -> Text {
   require at < program.steps.size
 
-  match program.steps[at] {
-    :timer(_) => "timer{at}"
-    :queue(_) => "queue{at}"
-    :counter(_, _) => "counter{at}"
-    :latch(_, _) => "latch{at}"
-    :compare(_) | :both(_, _) | :within(_, _) | :ago(_, _) | :at_least(_, _, _) => "v{at}"
-    :readings(_) => "readings{at}"
-    :measure(_, measure) => if measure.kind == :mean { "sum{at}" } else { "change{at}" }
-    :weigh(_, _, _) => "v{at}"
+  "{stem_of(program.steps[at]).name}{at}"
+}
+
+fn stem_of(step: Step) -> Stem {
+  match step {
+    :timer(_) => :timer
+    :queue(_) => :queue
+    :readings(_) => :readings
+    :counter(_, _) => :counter
+    :measure(_, measure) => if measure.kind == :mean { :sum } else { :change }
+    :latch(_, _) => :latch
+    :compare(_)
+      | :compare_measures(_, _, _)
+      | :both(_, _)
+      | :within(_, _)
+      | :ago(_, _)
+      | :at_least(_, _, _) => :v
   }
 }
 
 // A sensor or a rule that's named like a step is marked, or `timer1 < 5` could mean either.
 fn marked(kind: Str, name: Str) -> Text {
   stem = name.trim_chars(digits)
-  is_like_a_step = stem != name
-    and stem is "v" | "timer" | "queue" | "counter" | "latch" | "readings" | "sum" | "change"
+  is_like_a_step = stem != name and Stem.from_name(stem) is not none
   if is_like_a_step { "{kind} {name}" } else { name }
 }
 

@@ -87,7 +87,7 @@ pub fn ListingReader.tick(edit self, levels: Map<Text, Level?>) {
 fn ListingReader.next_values(self, step: Line, levels: Map<Text, Level?>) -> List<Int> {
   own = @values(step.name)
   if step.words.any(word => @is_measure(word)) and step.words[0] is not "sensor" | "push" {
-    return [@weighed(step.words)]
+    return [@compare_measures(step.words)]
   }
 
   match step.words {
@@ -159,7 +159,7 @@ fn ListingReader.is_measure(self, word: Str) -> Bool {
   @memory.has(word) and (word.starts_with("sum") or word.starts_with("change"))
 }
 
-fn ListingReader.weighed(self, words: [Text]) -> Int {
+fn ListingReader.compare_measures(self, words: [Text]) -> Int {
   at = words.find_where(word => word is "<" | ">") else panic("expected < or >")
   (left, right) = (@side(words[..at]), @side(words[at + 1..]))
   answers = left.flat_map(a => right.map(b => if words[at] == "<" { a < b } else { a > b }))

@@ -76,13 +76,16 @@ fn Cell.new(step: Step, reach: Span) -> Cell {
   match step {
     :timer(_) => :timer(Timer(reach))
     :queue(_) => :queue(Queue(reach, blank: Verdict.unknown))
-    :counter(_, span) => :counter(Counter(span))
-    :latch(_, _) => :latch(Latch())
-    :compare(_) | :both(_, _) | :within(_, _) | :ago(_, _) | :at_least(_, _, _) =>
-      :verdict(:unknown)
     :readings(_) => :readings(Queue<Steps?>(reach, blank: none))
+    :counter(_, span) => :counter(Counter(span))
     :measure(_, measure) => :bounds(measure.widest())
-    :weigh(_, _, _) => :verdict(:unknown)
+    :latch(_, _) => :latch(Latch())
+    :compare(_)
+      | :compare_measures(_, _, _)
+      | :both(_, _)
+      | :within(_, _)
+      | :ago(_, _)
+      | :at_least(_, _, _) => :verdict(:unknown)
   }
 }
 
@@ -177,7 +180,7 @@ inline fn update(
       :bounds(bounds) = edit cell else miswired()
       bounds = running_bounds.slide(measure, bounds, queue)
     }
-    :weigh(a, b, inequality) => {
+    :compare_measures(a, b, inequality) => {
       right: Bounds? = if b is some(at) { read_bounds(earlier[at]) } else { none }
       cell.set(inequality.judge(read_bounds(earlier[a]), right, history))
     }

@@ -203,7 +203,7 @@ fn Parser.term(edit self) -> Id {
 
 fn Parser.window(edit self, operand: Id) -> Condition? {
   claim if succeeds and result is some(window) {
-    window.is_valid_at(operand + 1) and window is not :compare(_) | :weigh(_)
+    window.is_valid_at(operand + 1) and window is not :compare(_) | :compare_measures(_)
   }
 
   if @accept("within") { return :within(operand, @span()) }
@@ -264,7 +264,7 @@ fn Parser.inequality(edit self) -> Id {
   (number, right) = @right_side()
   inequality = Inequality.of(Terms { left, relation, number, right })
     else fail error_ahead(before, beyond_a_station)
-  @add(:weigh(Frozen.of(inequality)))
+  @add(:compare_measures(Frozen.of(inequality)))
 }
 
 fn Parser.right_side(edit self) -> (Fraction, Measure?) {

@@ -26,7 +26,23 @@ pub type Step =
   | latch(held: Wire, anchor: Wire)
   | readings(Gauge)
   | measure(readings: Size, Measure)
-  | weigh(left: Size, right: Size?, Frozen<Inequality>)  // Inline, it would make every step large.
+  | compare_measures(left: Size, right: Size?, Frozen<Inequality>)  // Frozen keeps each step small.
+
+// The timer or the queue that the step reads, if any, and how many ticks it looks back there.
+pub fn Step.look_back(self) -> (Size, Span)? {
+  match self {
+    :within(store, span) | :ago(store, span) | :counter(store, span) => (store, span)
+    :measure(store, measure) => (store, measure.span)
+    :compare(_)
+      | :compare_measures(_, _, _)
+      | :both(_, _)
+      | :at_least(_, _, _)
+      | :latch(_, _)
+      | :timer(_)
+      | :queue(_)
+      | :readings(_) => none
+  }
+}
 
 pub fn Step.reads_only_before(self, at: Int) -> Bool {
   match self {
@@ -35,7 +51,7 @@ pub fn Step.reads_only_before(self, at: Int) -> Bool {
     :both(a, b) | :latch(a, b) => a.step < at and b.step < at
     :within(a, _) | :queue(a) | :ago(a, _) | :counter(a, _) | :at_least(a, _, _) => a < at
     :measure(a, _) => a < at
-    :weigh(a, b, _) => a < at and (b else a) < at
+    :compare_measures(a, b, _) => a < at and (b else a) < at
   }
 }
 
@@ -54,7 +70,7 @@ pub fn Step.fits(self, steps: [Step], reaches: [Span], sensor_count: Size) -> Bo
     :readings(gauge) => gauge.sensor < sensor_count
     :measure(a, measure) =>
       can_measure(steps, a, measure) and reaches.get(a) is some(reach) and measure.span <= reach
-    :weigh(a, b, inequality) =>
+    :compare_measures(a, b, inequality) =>
       is_measure(steps, a, inequality.terms.left) and is_measure(steps, b, inequality.terms.right)
   }
 }
@@ -105,8 +121,13 @@ pub fn Program.values_of(self, at: Size) -> Int {
     :timer(_) | :counter(_, _) | :measure(_, _) => 2
     // A queue also has a slot for the current tick, and a cursor.
     :queue(_) | :readings(_) => @reaches[at] + 2
-    :compare(_) | :both(_, _) | :within(_, _) | :ago(_, _) | :at_least(_, _, _) | :latch(_, _) => 1
-    :weigh(_, _, _) => 1
+    :compare(_)
+      | :compare_measures(_, _, _)
+      | :both(_, _)
+      | :within(_, _)
+      | :ago(_, _)
+      | :at_least(_, _, _)
+      | :latch(_, _) => 1
   }
 }
 
@@ -126,7 +147,7 @@ pub spec fn Program.verdict(self, wire: Wire, history: [Readings]) -> Verdict {
     :at_least(step, needed, span) => windows.at_least(@past(Wire { step }, history), needed, span)
     :latch(a, b) => windows.ever_since(@past(a, history), @past(b, history))
     :readings(_) | :measure(_, _) => :unknown
-    :weigh(_, _, inequality) => inequality.terms.verdict(history)
+    :compare_measures(_, _, inequality) => inequality.terms.verdict(history)
   }
 
   if wire.is_negated { plain.opposite() } else { plain }

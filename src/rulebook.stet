@@ -10,8 +10,8 @@ import ./windows
 pub type Id = Size
 
 pub type Condition =
-  | compare(Comparison)
-  | weigh(Frozen<Inequality>)
+  | compare(Comparison)                   // as in `x > 4.5`
+  | compare_measures(Frozen<Inequality>)  // as in `mean(x, 10m) > 4.5`
   | opposite(Id)
   | both(Id, Id)
   | either(Id, Id)
@@ -25,7 +25,7 @@ pub type Condition =
 // A condition reads only earlier ones, and asks no more of a window than it holds.
 pub fn Condition.is_valid_at(self, id: Int) -> Bool {
   match self {
-    :compare(_) | :weigh(_) => true
+    :compare(_) | :compare_measures(_) => true
     :opposite(a) | :within(a, _) | :throughout(a, _) | :ago(a, _) => a < id
     :at_least(a, needed, span) => a < id and needed <= span
     :both(a, b) | :either(a, b) | :ever_since(a, b) | :once_since(a, b) => a < id and b < id
@@ -36,7 +36,7 @@ pub fn Condition.is_valid_at(self, id: Int) -> Bool {
 pub fn Condition.suits(self, sensors: [Sensor]) -> Bool {
   match self {
     :compare(c) => declares(sensors, c.sensor, c.range)
-    :weigh(inequality) => {
+    :compare_measures(inequality) => {
       (left, right) = inequality.terms.gauges()
       declares(sensors, left.sensor, left.range) and declares(sensors, right.sensor, right.range)
     }
@@ -79,7 +79,7 @@ pub spec fn Rulebook.verdict(self, id: Int, history: [Readings]) -> Verdict {
   if history.size == 0 or not 0 <= id < @conditions.size { return :unknown }
   match @conditions[id] {
     :compare(comparison) => comparison.verdict(history[history.size - 1])
-    :weigh(inequality) => inequality.terms.verdict(history)
+    :compare_measures(inequality) => inequality.terms.verdict(history)
     :opposite(a) => @verdict(a, history).opposite()
     :both(a, b) => both(@verdict(a, history), @verdict(b, history))
     :either(a, b) => either(@verdict(a, history), @verdict(b, history))

@@ -99,9 +99,6 @@ fn fields_of(program: Program, at: Size) -> List<Field> {
       number("{name}_newest", reach),
     ]
     :counter(_, span) => [number("{name}_trues", span), number("{name}_falses", span)]
-    :compare(_) | :both(_, _) | :within(_, _) | :ago(_, _) | :at_least(_, _, _) | :latch(_, _) => [
-      verdict(name),
-    ]
     :readings(gauge) => [
       Field { name, storage: :slots(width_for(gauge.range.high - gauge.range.low + 1), reach) },
       number("{name}_newest", reach),
@@ -114,7 +111,13 @@ fn fields_of(program: Program, at: Size) -> List<Field> {
         Field { name: "{name}_greatest", storage: :signed(width, initial.greatest) },
       ]
     }
-    :weigh(_, _, _) => [verdict(name)]
+    :compare(_)
+      | :compare_measures(_, _, _)
+      | :both(_, _)
+      | :within(_, _)
+      | :ago(_, _)
+      | :at_least(_, _, _)
+      | :latch(_, _) => [verdict(name)]
   }
 }
 
@@ -212,7 +215,7 @@ fn statements(program: Program, at: Size) -> List<Text> {
       ]
     }
     :measure(a, measure) => measure_statements(program, own, a, measure)
-    :weigh(a, b, inequality) => {
+    :compare_measures(a, b, inequality) => {
       left = "{inequality.left_weight}, {bounds_arguments(program, a)}"
       right = "{inequality.right_weight}, {bounds_arguments(program, b)}"
       match inequality.terms.relation {

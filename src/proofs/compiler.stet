@@ -17,10 +17,10 @@ spec fn has_shape(steps: [Step], wires: [Wire?], condition: Condition, wire: Wir
   step = steps.get(wire.step) else return false
   match condition {
     :compare(c) => step == :compare(strict_form(c)) and wire.is_negated == (strict_form(c) != c)
-    :weigh(inequality) => {
+    :compare_measures(inequality) => {
       strict = strict_relation(inequality.terms.relation)
-      step is :weigh(_, _, weighed)
-        and weighed.value == inequality.with_relation(strict)
+      step is :compare_measures(_, _, compiled)
+        and compiled.value == inequality.with_relation(strict)
         and wire.is_negated == (strict != inequality.terms.relation)
     }
     :opposite(a) => wire_at(wires, a) == wire.opposite()
@@ -94,7 +94,7 @@ pub proof fn same_verdicts(program: Program, book: Rulebook, id: Int, history: [
   same_verdicts(program, book, id, history[..history.size - 1])
   prove has_shape(program.steps, program.wires, book.conditions[id], wire)
   match book.conditions[id] {
-    :compare(_) | :weigh(_) => {}
+    :compare(_) | :compare_measures(_) => {}
     :opposite(a) | :within(a, _) | :throughout(a, _) | :ago(a, _) | :at_least(a, _, _) =>
       same_verdicts(program, book, a, history)
     :both(a, b) | :either(a, b) | :ever_since(a, b) | :once_since(a, b) => {

@@ -38,7 +38,7 @@ proof fn past_is_refined(book: Rulebook, id: Int, history: [Readings], fuller: [
   past_is_refined(book, id, history[..history.size - 1], fuller[..fuller.size - 1])
   match book.conditions[id] {
     :compare(_) => {}
-    :weigh(inequality) => {
+    :compare_measures(inequality) => {
       (left, right) = inequality.terms.gauges()
 
       // Both sides keep their readings, so their bounds can only narrow.

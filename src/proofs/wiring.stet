@@ -5,7 +5,7 @@ part of compiler
 
 spec fn has_operands(is_needed: [Bool], condition: Condition) -> Bool {
   match condition {
-    :compare(_) | :weigh(_) => true
+    :compare(_) | :compare_measures(_) => true
     :opposite(a) | :within(a, _) | :throughout(a, _) | :ago(a, _) | :at_least(a, _, _) =>
       is_needed.get(a) == true
     :both(a, b) | :either(a, b) | :ever_since(a, b) | :once_since(a, b) =>
@@ -15,7 +15,7 @@ spec fn has_operands(is_needed: [Bool], condition: Condition) -> Bool {
 
 spec fn can_lower(condition: Condition, wires: [Wire?]) -> Bool {
   match condition {
-    :compare(_) | :weigh(_) => true
+    :compare(_) | :compare_measures(_) => true
     :opposite(a) | :within(a, _) | :throughout(a, _) | :ago(a, _) => wire_at(wires, a) is not none
     :at_least(a, needed, span) => wire_at(wires, a) is not none and needed <= span
     :both(a, b) | :either(a, b) | :ever_since(a, b) | :once_since(a, b) =>
@@ -26,7 +26,7 @@ spec fn can_lower(condition: Condition, wires: [Wire?]) -> Bool {
 spec fn has_sensors(condition: Condition, sensor_count: Int) -> Bool {
   match condition {
     :compare(comparison) => comparison.sensor < sensor_count
-    :weigh(inequality) => {
+    :compare_measures(inequality) => {
       (left, right) = inequality.terms.gauges()
       left.sensor < sensor_count and right.sensor < sensor_count
     }
@@ -51,7 +51,7 @@ spec fn has_inputs(steps: [Step], step: Step, sensor_count: Int) -> Bool {
     :at_least(a, _, span) => steps.get(a) is some(:counter(_, counted)) and counted == span
     :readings(gauge) => gauge.sensor < sensor_count
     :measure(a, measure) => can_measure(steps, a, measure)
-    :weigh(a, b, inequality) =>
+    :compare_measures(a, b, inequality) =>
       is_measure(steps, a, inequality.terms.left) and is_measure(steps, b, inequality.terms.right)
   }
 }
