@@ -2,7 +2,7 @@ import tasks
 import ./compiler
 import ./model { random_sample, recorded }
 import ./parser
-import ./recording
+import ./series_csv
 
 const sample_series =
   "time,x\n2027-01-07T00:00:00Z,0\n2027-01-07T00:01:00Z,0\n2027-01-07T00:03:00Z,5\n"
@@ -12,7 +12,7 @@ fn book_of(condition: Str) -> Rulebook { parser.parse("tick 1m sensor x rule cal
 // The real compiler never differs from its rules, so a test compiles other rules in their place.
 fn check_as_compiled(condition: Str) -> Report {
   book = book_of("x < 1 for 2m")
-  check(compiler.compile(book_of(condition)), book, recording.read(sample_series, book, 1h))
+  check(compiler.compile(book_of(condition)), book, series_csv.read(sample_series, book, 1h))
 }
 
 test "a faithful program passes" {
@@ -64,7 +64,7 @@ fn passes_in_a_megabyte(book: Rulebook, series: Recording) -> Bool {
 
 test "two rows that are a year apart are checked in little memory" {
   book = book_of("x < 1 for 2m")
-  series = recording.read("time,x\n2026-01-07T00:00:00Z,0\n2027-01-07T00:01:00Z,0\n", book, 8784h)
+  series = series_csv.read("time,x\n2026-01-07T00:00:00Z,0\n2027-01-07T00:01:00Z,0\n", book, 8784h)
   expect passes_in_a_megabyte(book, series)
 }
 
@@ -76,5 +76,5 @@ test "whatever the rules, an outage takes no memory for each of its ticks" (
   book = parser.parse(random_sample(seed).rules)
   levels = "{first % 3},{second % 3},{first / 3 % 3},{second / 3 % 3}"
   text = "time,s0,s1,s2,s3\n2027-01-01T00:00:00Z,{levels}\n2027-01-04T00:00:00Z,{levels}\n"
-  expect passes_in_a_megabyte(book, recording.read(text, book, 72h))
+  expect passes_in_a_megabyte(book, series_csv.read(text, book, 72h))
 }

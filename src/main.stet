@@ -13,6 +13,7 @@ import ./period { Period }
 import ./program { Program }
 import ./recording { Recording }
 import ./rulebook { Rulebook }
+import ./series_csv
 import ./station
 import ./timeline
 
@@ -88,7 +89,7 @@ spec fn was_parsed(book: Rulebook) -> Bool {
 }
 
 spec fn was_read(series: Recording) -> Bool {
-  last recording.read returned recorded and identical(recorded, series)
+  last series_csv.read returned recorded and identical(recorded, series)
 }
 
 fn main() -> u8 {
@@ -189,10 +190,10 @@ fn read_rules(file: cli.File) -> Rulebook {
 // Nothing is refused after this, so a warning never comes with an error about the input.
 fn read_series(replay: Replay, book: Rulebook) -> Recording {
   bytes = io.read(replay.series.path())
-  series = recording.read(bytes, book, replay.max_gap) catch e {
+  series = series_csv.read(bytes, book, replay.max_gap) catch e {
     match e {
-      recording.NotUtf8(_) => fail io.error(replay.series.path(), :not_utf8)
-      recording.Mistake(mistake) => fail BadInput {
+      series_csv.NotUtf8(_) => fail io.error(replay.series.path(), :not_utf8)
+      series_csv.Mistake(mistake) => fail BadInput {
         message: "{replay.series.text()}:{mistake.line}: {mistake.message}",
       }
     }

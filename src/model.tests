@@ -5,6 +5,7 @@ import time
 import ./reading { Readings }
 import ./recording { Recording }
 import ./rulebook { Rulebook }
+import ./series_csv
 import ./verdict { Verdict }
 
 // `verdicts` has a list for each tick of the history, with a verdict for each rule.
@@ -39,7 +40,7 @@ pub fn random_sample(seed: u32) -> Sample {
 
 // Reads the history back from CSV.
 pub fn recorded(history: [Readings], book: Rulebook) -> Recording {
-  recording.read(series_text(history, first_second: 0), book, 1h)
+  series_csv.read(series_text(history, first_second: 0), book, 1h)
 }
 
 // A tick with no readings gets no row, except at either end.
