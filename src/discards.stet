@@ -4,26 +4,27 @@ import time
 import ./reading { Sensor, is_missing }
 import ./recording { Recording, Row }
 
-// `first_tick` means nothing until there's one to count.
-type Tally { count: Size = 0, first_tick: Size = 0 }
+// One or more readings that are beyond the same end of a range.
+type Outliers { count: Size, first_tick: Size }
 
 // One sensor's readings on either side of its range.
-type Discards { above: Tally = Tally {}, below: Tally = Tally {} }
+type Discards { above: Outliers? = none, below: Outliers? = none }
 
+// Call this once all the input is accepted, so that a warning never comes with an error about it.
 pub fn warn(sensors: [Sensor], series: Recording) {
   proved require series.sensor_count == sensors.size
   claim never panics
 
   for at, discards in count_discards(sensors, series) {
-    warn_of(discards.above, sensors[at].name, "above", series)
-    warn_of(discards.below, sensors[at].name, "below", series)
+    name = sensors[at].name
+    if discards.above is some(outliers) { warn_of(outliers, name, "above", series) }
+    if discards.below is some(outliers) { warn_of(outliers, name, "below", series) }
   }
 }
 
-fn warn_of(tally: Tally, name: Str, side: Str, series: Recording) {
-  if tally.count == 0 { return }
-  readings = tally.count.with_noun("reading of {name} is", "readings of {name} are")
-  first = time.Timestamp.of(series.moment_at(tally.first_tick))
+fn warn_of(outliers: Outliers, name: Str, side: Str, series: Recording) {
+  readings = outliers.count.with_noun("reading of {name} is", "readings of {name} are")
+  first = time.Timestamp.of(series.moment_at(outliers.first_tick))
   io.print_error("tremor: warning: {readings} {side} its range, first at {first}")
 }
 
@@ -41,13 +42,13 @@ fn count_discards(sensors: [Sensor], series: Recording) -> List<Discards> {
       discards.total() == series.rows[..done].count(each => is_thrown_away(each, at, sensors[at]))
     }
 
-    add_row(edit all, row, sensors)
+    count_row(edit all, row, sensors)
   }
 
   all
 }
 
-spec fn Discards.total(self) -> Int { @above.count + @below.count }
+spec fn Discards.total(self) -> Int { (@above?.count else 0) + (@below?.count else 0) }
 
 spec fn is_thrown_away(row: Row, at: Int, sensor: Sensor) -> Bool {
   row.readings.get(at) is some(reading)
@@ -55,7 +56,7 @@ spec fn is_thrown_away(row: Row, at: Int, sensor: Sensor) -> Bool {
     and is_missing(reading, sensor.range?.value)
 }
 
-fn add_row(edit all: [Discards], row: Row, sensors: [Sensor]) {
+fn count_row(edit all: [Discards], row: Row, sensors: [Sensor]) {
   proved require all.size == sensors.size and row.readings.size == sensors.size
   proved require every discards in all { discards.total() < 1 << 56 }  // So a count can't overflow.
   claim every at, discards in all {
@@ -66,14 +67,17 @@ fn add_row(edit all: [Discards], row: Row, sensors: [Sensor]) {
     range = sensor.range else continue
     level = row.readings[at] else continue
     if level > range.ceiling.level() {
-      all[at].above.add(row.tick)
+      count_one(edit all[at].above, row.tick)
     } else if level < range.floor.level() {
-      all[at].below.add(row.tick)
+      count_one(edit all[at].below, row.tick)
     }
   }
 }
 
-fn Tally.add(edit self, tick: Size) {
-  if @count == 0 { @first_tick = tick }
-  @count += 1
+fn count_one(edit side: Outliers?, tick: Size) {
+  if edit side is some(outliers) {
+    outliers.count += 1
+  } else {
+    side = Outliers { count: 1, first_tick: tick }
+  }
 }

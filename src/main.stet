@@ -55,29 +55,17 @@ claim before listing.render(program, book, bytes) {
 
 claim before station.render(program, book) { is_from_the_rules(program, book) }
 
-// The program that is checked is the one that was printed.
+// No command judges a series until it has read both files, and warned of the readings thrown away.
+claim before timeline.print(book, series) { is_ready_to_judge(book, series) }
+
+claim before bulletin.print(book, series, _) { is_ready_to_judge(book, series) }
+
 claim before audit.check(program, book, series) {
-  is_from_the_rules(program, book)
-    and was_read(series)
-    and last print_listing(printed, _) returned _
-    and identical(printed, program)
+  is_ready_to_judge(book, series) and is_translation(program, book) and was_listed(program)
 }
 
-claim before timeline.print(book, series) { was_parsed(book) and was_read(series) }
-
-claim before bulletin.print(book, series, _) { was_parsed(book) and was_read(series) }
-
-// No command prints or checks a series' verdicts before it has warned of the readings thrown away.
-claim before timeline.print(book, series) { was_warned_of(series, book) }
-
-claim before bulletin.print(book, series, _) { was_warned_of(series, book) }
-
-claim before audit.check(_, book, series) { was_warned_of(series, book) }
-
-spec fn was_warned_of(series: Recording, book: Rulebook) -> Bool {
-  last discards.warn(sensors, counted) returned _
-    and identical(sensors, book.sensors)
-    and identical(counted, series)
+spec fn is_ready_to_judge(book: Rulebook, series: Recording) -> Bool {
+  was_parsed(book) and was_read(series) and was_warned_of(series, book)
 }
 
 spec fn is_from_the_rules(program: Program, book: Rulebook) -> Bool {
@@ -90,6 +78,17 @@ spec fn was_parsed(book: Rulebook) -> Bool {
 
 spec fn was_read(series: Recording) -> Bool {
   last series_csv.read returned recorded and identical(recorded, series)
+}
+
+spec fn was_warned_of(series: Recording, book: Rulebook) -> Bool {
+  last discards.warn(sensors, counted) returned _
+    and identical(sensors, book.sensors)
+    and identical(counted, series)
+}
+
+// The program that is checked is the one that was printed.
+spec fn was_listed(program: Program) -> Bool {
+  last print_listing(printed, _) returned _ and identical(printed, program)
 }
 
 fn main() -> u8 {
@@ -150,6 +149,7 @@ fn print_listing(program: Program, book: Rulebook) {
 fn print_check(replay: Replay) -> audit.Report {
   book = read_rules(replay.rules)
   series = read_series(replay, book)
+  discards.warn(book.sensors, series)
   program = compiler.compile(book)
   print_listing(program, book)
   report = audit.check(program, book, series)
@@ -165,7 +165,9 @@ fn print_verdicts(replay: Replay) {
   }
 
   book = read_rules(replay.rules)
-  timeline.print(book, read_series(replay, book))
+  series = read_series(replay, book)
+  discards.warn(book.sensors, series)
+  timeline.print(book, series)
 }
 
 fn print_bulletin(replay: Replay, length: Duration) {
@@ -177,7 +179,9 @@ fn print_bulletin(replay: Replay, length: Duration) {
 
   book = read_rules(replay.rules)
   period = Period(length, book.tick_ms) catch e { fail BadInput { message: "--every {e.message}" } }
-  bulletin.print(book, read_series(replay, book), period)
+  series = read_series(replay, book)
+  discards.warn(book.sensors, series)
+  bulletin.print(book, series, period)
 }
 
 fn read_rules(file: cli.File) -> Rulebook {
@@ -187,10 +191,9 @@ fn read_rules(file: cli.File) -> Rulebook {
   }
 }
 
-// Nothing is refused after this, so a warning never comes with an error about the input.
 fn read_series(replay: Replay, book: Rulebook) -> Recording {
   bytes = io.read(replay.series.path())
-  series = series_csv.read(bytes, book, replay.max_gap) catch e {
+  series_csv.read(bytes, book, replay.max_gap) catch e {
     match e {
       series_csv.NotUtf8(_) => fail io.error(replay.series.path(), :not_utf8)
       series_csv.Mistake(mistake) => fail BadInput {
@@ -198,7 +201,4 @@ fn read_series(replay: Replay, book: Rulebook) -> Recording {
       }
     }
   }
-
-  discards.warn(book.sensors, series)
-  series
 }
