@@ -1,6 +1,6 @@
 // One condition's verdict at every tick of a recording, for direct evaluation. Nothing is ever
 // dropped. Running totals and latest positions save reading a long recording again at each tick.
-import ./timer { Span }
+import ./span { Span }
 import ./totals { Totals }
 import ./verdict { Verdict }
 import ./windows

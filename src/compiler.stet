@@ -6,7 +6,7 @@ import ./measure { Measure }
 import ./program { Program, Step, Wire, can_measure, is_measure }
 import ./reading { Comparison, Readings, Relation }
 import ./rulebook { Condition, Id, Rulebook }
-import ./timer { Span }
+import ./span { Span }
 import ./verdict { Verdict }
 import ./windows
 

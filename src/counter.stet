@@ -1,6 +1,6 @@
 // Counts the verdicts in a window that slides along a queue.
 import ./queue { Queue }
-import ./timer { Span }
+import ./span { Span }
 import ./verdict { Verdict }
 import ./windows
 

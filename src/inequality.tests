@@ -1,6 +1,6 @@
 import ./literals { exact, gauge_of }
 import ./measure { Kind }
-import ./timer { Span }
+import ./span { Span }
 
 fn measure_of(kind: Kind, span: Span, high: Str, step: Str) -> Measure {
   Measure { kind, gauge: gauge_of("0", high, step), span }

@@ -4,7 +4,7 @@
 import ./fraction { Fraction }
 import ./range { Range, Steps }
 import ./reading { Level, Readings }
-import ./timer { Span }
+import ./span { Span }
 import ./verdict { Verdict }
 
 // A sensor that has a range.

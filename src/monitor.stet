@@ -7,7 +7,8 @@ import ./queue { Queue }
 import ./range { Steps }
 import ./reading { Readings }
 import ./running_bounds
-import ./timer { Span, Timer }
+import ./span { Span }
+import ./timer { Timer }
 import ./verdict { Verdict, both }
 
 // The memory of one step.

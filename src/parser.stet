@@ -20,7 +20,7 @@ import ./measure { Gauge, Kind, Measure }
 import ./range { BadRange, Range }
 import ./reading { Comparison, Level, Relation, Sensor, Threshold }
 import ./rulebook { Condition, Id, Named, Rulebook, TickMs }
-import ./timer { Span }
+import ./span { Span }
 import ./words { Numeral }
 
 const digits = ascii_set("0123456789")

@@ -2,7 +2,7 @@
 import ./inequality { Inequality }
 import ./measure { Gauge, Measure }
 import ./reading { Comparison, Readings }
-import ./timer { Span }
+import ./span { Span }
 import ./verdict { Verdict, both }
 import ./windows
 

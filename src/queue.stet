@@ -1,5 +1,5 @@
 // Keeps the latest verdicts, or a sensor's latest readings, in a ring that never grows.
-import ./timer { Span }
+import ./span { Span }
 
 pub type Queue<T> {
   pub readonly slots: List<T>,

@@ -2,7 +2,7 @@
 import ./inequality { Inequality }
 import ./range { Range }
 import ./reading { Comparison, Readings, Sensor }
-import ./timer { Span }
+import ./span { Span }
 import ./verdict { Verdict, both, either }
 import ./windows
 

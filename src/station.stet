@@ -5,7 +5,7 @@ import ./program { Program, Wire }
 import ./range { Range }
 import ./reading { Threshold }
 import ./rulebook { Rulebook }
-import ./timer { Span }
+import ./span { Span }
 
 const helpers: Str = embed "station.c.txt"
 const measure_helpers: Str = embed "measures.c.txt"

@@ -1,9 +1,7 @@
 // Answers "did it hold lately?" for every window up to a limit, from just two numbers.
+import ./span { Span }
 import ./verdict { Verdict }
 import ./windows
-
-// A number of ticks. A station counts them in at most 32 bits.
-pub type Span = Int where 1 <= it <= 0xffff_ffff
 
 // Both ages stop at the limit, since no window looks further back.
 pub type Timer {
