@@ -1,8 +1,9 @@
-import ./reading { Comparison, Sensor, Threshold }
+import ./level { LevelBits }
+import ./reading { Comparison, Sensor }
 import ./rulebook { Named }
 
 test "a missed reading interrupts a quiet spell without ending it" {
-  quiet = Comparison { sensor: 0, relation: :below, threshold: Threshold(1.0) }
+  quiet = Comparison { sensor: 0, relation: :below, threshold: LevelBits(1.0) }
   var evaluator = Evaluator(Rulebook {
     tick_ms: 1000,
     sensors: [Sensor { name: "tremor" }],

@@ -1,7 +1,8 @@
 // Warns of the readings that are thrown away, since their sensor's range may be too narrow.
 import io
 import time
-import ./reading { Sensor, is_missing }
+import ./range { is_missing }
+import ./reading { Sensor }
 import ./recording { Recording, Row }
 
 // One or more readings that are beyond the same end of a range.

@@ -1,9 +1,10 @@
 import ./compiler
+import ./level { Level }
 import ./listing_reader { ListingReader }
 import ./model { random_sample }
 import ./monitor { Monitor }
 import ./parser
-import ./reading { Level, Readings }
+import ./reading { Readings }
 
 test "every kind of step" {
   book = parser.parse("""

@@ -1,6 +1,6 @@
 // Follows a printed update program by hand, as README.md explains it. It has only the text to go
 // on, and must share no logic with the monitor.
-import ./reading { Level }
+import ./level { Level }
 import ./verdict { Verdict }
 
 // Verdicts are kept as ranks, so that `and` is the lesser of two, and `or` the greater.

@@ -2,8 +2,9 @@
 //
 // A `past` has a sensor's rounded reading for each tick so far, and ends with the current tick.
 import ./fraction { Fraction }
+import ./level { Level }
 import ./range { Range, Steps }
-import ./reading { Level, Readings }
+import ./reading { Readings }
 import ./span { Span }
 import ./verdict { Verdict }
 

@@ -1,4 +1,4 @@
-// All that the commands print goes through here, since a proof can follow only one way to print.
+// All standard output goes through here, since a proof can follow only one way to print.
 import io
 
 pub fn print(text: Str) {

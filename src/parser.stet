@@ -16,9 +16,10 @@ import decimal
 import scan
 import ./fraction { Fraction }
 import ./inequality { Inequality, Terms }
+import ./level { Level, LevelBits }
 import ./measure { Gauge, Kind, Measure }
 import ./range { BadRange, Range }
-import ./reading { Comparison, Level, Relation, Sensor, Threshold }
+import ./reading { Comparison, Relation, Sensor }
 import ./rulebook { Condition, Id, Named, Rulebook, TickMs }
 import ./span { Span }
 import ./words { Numeral }
@@ -252,7 +253,7 @@ fn Parser.comparison(edit self, sensor: Size) -> Id {
   Numeral { start, text } = words.read_numeral(edit @input)
   level: Level = text.to_float() else fail @input.error_at(start, "expected a number")
   range = @sensors[sensor].range
-  @add(:compare(Comparison { sensor, range, relation, threshold: Threshold(level) }))
+  @add(:compare(Comparison { sensor, range, relation, threshold: LevelBits(level) }))
 }
 
 fn Parser.inequality(edit self) -> Id {

@@ -33,7 +33,7 @@ test "each comparison" {
     (">=", Relation.at_least),
   )
   expect parse_rule("y{symbol}-2.5e-7").conditions[3]
-    == :compare(Comparison { sensor: 1, relation, threshold: Threshold(-2.5e-7) })
+    == :compare(Comparison { sensor: 1, relation, threshold: LevelBits(-2.5e-7) })
 }
 
 test "windows bind tightest, then since, and, or" {

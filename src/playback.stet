@@ -4,11 +4,12 @@ part proofs/gaps
 
 import ./compiler { is_translation }
 import ./inequality { Inequality, holds_for_every_value }
+import ./level { Level }
 import ./measure { Gauge, Measure, is_within }
 import ./monitor { Monitor }
 import ./program { Program }
-import ./range { Steps }
-import ./reading { Level, Readings, Sensor, is_missing }
+import ./range { Steps, is_missing }
+import ./reading { Readings, Sensor }
 import ./recording { Recording }
 import ./rulebook { Rulebook }
 import ./verdict { Verdict }

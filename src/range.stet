@@ -1,6 +1,6 @@
 // What a sensor can read, and the steps that measures round its readings to.
 import ./fraction { Fraction }
-import ./reading { Level, Threshold, is_missing }
+import ./level { Level, LevelBits }
 
 // A level, as a number of steps from zero.
 pub type Steps = Int where -1_000_000_000_000_000 < it < 1_000_000_000_000_000
@@ -10,8 +10,8 @@ pub type Range {
   pub readonly low: Steps,
   pub readonly high: Steps,
   // These are the same two ends, as floats.
-  pub readonly floor: Threshold,
-  pub readonly ceiling: Threshold,
+  pub readonly floor: LevelBits,
+  pub readonly ceiling: LevelBits,
 }
   claim @step.numerator > 0 and @low < @high
   claim fits_a_float(@low, @step) and fits_a_float(@high, @step)
@@ -35,7 +35,7 @@ pub fn Range.new(first: Fraction, second: Fraction, step: Fraction) -> Range {
   (low, high) = (count_steps(first, step), count_steps(second, step))
   if low >= high { fail BadRange.empty }
   (floor, ceiling) = (level_at(2 * low, step), level_at(2 * high, step))
-  Range { step, low, high, floor: Threshold(floor), ceiling: Threshold(ceiling) }
+  Range { step, low, high, floor: LevelBits(floor), ceiling: LevelBits(ceiling) }
 }
 
 pub spec fn is_multiple(number: Fraction, steps: Int, step: Fraction) -> Bool {
@@ -61,6 +61,11 @@ fn fits_a_float(steps: Steps, step: Fraction) -> Bool {
 // Both operands are exact, so this is the very float that the level's decimal text is read as.
 fn level_at(half_steps: Int, step: Fraction) -> Level {
   F64(half_steps * step.numerator) / F64(2 * step.denominator)
+}
+
+pub spec fn is_missing(reading: Level?, range: Range?) -> Bool {
+  level = reading else return true
+  range is some(declared) and (level < declared.floor.level() or level > declared.ceiling.level())
 }
 
 pub fn Range.has(self, level: Level) -> Bool { @floor.level() <= level <= @ceiling.level() }

@@ -1,30 +1,12 @@
 // What sensors report, and the thresholds that it's compared with.
-import ./range { Range }
+import ./level { Level, LevelBits }
+import ./range { Range, is_missing }
 import ./verdict { Verdict }
-
-pub type Level = F64 where it.is_finite()
 
 // One tick's level from each sensor, or none where the reading was missed.
 pub type Readings = List<Level?>
 
 pub data Sensor { name: Text, range: Frozen<Range>? = none }
-
-// A level that's held as bits, so that it can be part of a Map's key.
-pub type Threshold { bits: u64 } where F64.from_bits(bits).is_finite()
-
-// -0 is kept as 0, so that comparisons with the two are shared.
-pub fn Threshold.new(level: Level) -> Threshold {
-  claim result.level() == level
-
-  Threshold { bits: if level == 0.0 { 0 } else { level.bits() } }
-}
-
-pub fn Threshold.level(self) -> Level { F64.from_bits(@bits) }
-
-pub spec fn is_missing(reading: Level?, range: Range?) -> Bool {
-  level = reading else return true
-  range is some(declared) and (level < declared.floor.level() or level > declared.ceiling.level())
-}
 
 // The longer symbols come first, since the parser tries them in order.
 pub table Relation | symbol: Str {
@@ -39,7 +21,7 @@ pub data Comparison {
   sensor: Size,
   range: Frozen<Range>? = none,
   relation: Relation,
-  threshold: Threshold,
+  threshold: LevelBits,
 }
 
 // The comparison's verdict on one tick's readings.
@@ -69,6 +51,6 @@ test "each relation, below, at and above its threshold, and with no reading" {
     (Relation.above, "false false true unknown"),
   )
   readings: Readings = [1.0, 2.0, 3.0, none]
-  comparison = Comparison { sensor: 0, relation, threshold: Threshold(2.0) }
+  comparison = Comparison { sensor: 0, relation, threshold: LevelBits(2.0) }
   expect readings.map(reading => comparison.judge(reading).word).join(" ") == expected
 }

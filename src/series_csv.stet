@@ -2,7 +2,8 @@
 import csv
 import time
 import unicode
-import ./reading { Level, Readings }
+import ./level { Level }
+import ./reading { Readings }
 import ./recording { Misplaced, Recording }
 import ./rulebook { Rulebook }
 

@@ -1,9 +1,9 @@
 // Writes an update program as C for a station, whose whole memory is one struct.
+import ./level { LevelBits }
 import ./listing { describe, step_name }
 import ./measure { Measure }
 import ./program { Program, Wire }
 import ./range { Range }
-import ./reading { Threshold }
 import ./rulebook { Rulebook }
 import ./span { Span }
 
@@ -275,8 +275,8 @@ fn read_wire(program: Program, wire: Wire) -> Text {
 
 // A compiler may keep a plain constant wider or narrower than a double. In hex it can't gain any
 // digits, and as a long double it can't lose any.
-fn literal(threshold: Threshold) -> Text {
-  bits = threshold.level().bits()
+fn literal(constant: LevelBits) -> Text {
+  bits = constant.level().bits()
   sign = if bits >> 63 == 1 { "-" } else { "" }
   (exponent, fraction) = (Int((bits >> 52) & 0x7ff), bits & 0xf_ffff_ffff_ffff)
   leading_digit = if exponent == 0 { 0 } else { 1 }

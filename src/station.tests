@@ -1,9 +1,10 @@
 import ./c_machine { Input, Machine }
 import ./compiler
+import ./level { Level }
 import ./model { random_sample }
 import ./monitor { Monitor }
 import ./parser
-import ./reading { Level, Readings }
+import ./reading { Readings }
 import ./rounding_cases { random_cases }
 
 fn bytes_for(condition: Str) -> Int {
