@@ -3,6 +3,7 @@ import io
 import time
 import ./compiler { is_translation }
 import ./playback { Playback, matches_the_full_history }
+import ./reading { Readings }
 import ./recording { Recording }
 import ./rulebook { Rulebook }
 import ./verdict { Verdict }
@@ -24,6 +25,7 @@ pub fn print(book: Rulebook, series: Recording) {
       and out + table.batch.bytes == expected_table(book, series, playback.ticks)
 
     read_verdicts(edit verdicts, playback, book)
+    proof cells_follow_the_rules(verdicts, book, series.history(playback.ticks))
     table.add_row(playback.moment(), verdicts)
   }
 
@@ -52,4 +54,17 @@ pub spec fn expected_row(book: Rulebook, series: Recording, tick: Int) -> [u8] {
   history = series.history(tick + 1)
   verdicts = book.rules.flat_map(rule => [','] + book.verdict(rule.condition, history).word.bytes)
   "{time.Timestamp.of(series.moment_at(tick))}".bytes + verdicts + ['\n']
+}
+
+proof fn cells_follow_the_rules(verdicts: [Verdict], book: Rulebook, history: [Readings]) {
+  require verdicts == book.rules.map(rule => book.verdict(rule.condition, history))
+  claim verdicts.flat_map(each => [','] + each.word.bytes)
+    == book.rules.flat_map(rule => [','] + book.verdict(rule.condition, history).word.bytes)
+
+  flat_map_same(
+    verdicts,
+    each => [','] + each.word.bytes,
+    book.rules,
+    rule => [','] + book.verdict(rule.condition, history).word.bytes,
+  )
 }

@@ -22,7 +22,7 @@ pub fn VerdictTable.new(book: Rulebook) -> VerdictTable {
 pub inline fn VerdictTable.add_row(edit self, moment: Moment, verdicts: [Verdict]) {
   claim if succeeds {
     io.printed() is some(out)
-      and out + @batch.bytes == (old @batch).bytes + expected_row(moment, verdicts)
+      and out + @batch.bytes == (old @batch).bytes + row_of(moment, verdicts)
   }
 
   @batch.add("{time.Timestamp.of(moment)}")
@@ -54,6 +54,6 @@ pub spec fn expected_header(book: Rulebook) -> [u8] {
   "time".bytes + book.rules.flat_map(rule => [','] + rule.name.bytes) + ['\n']
 }
 
-pub spec fn expected_row(moment: Moment, verdicts: [Verdict]) -> [u8] {
+pub spec fn row_of(moment: Moment, verdicts: [Verdict]) -> [u8] {
   "{time.Timestamp.of(moment)}".bytes + verdicts.flat_map(each => [','] + each.word.bytes) + ['\n']
 }
