@@ -1,28 +1,89 @@
 # Tremor rules to monitors
 
-`tremor` compiles rules about recent sensor history into an update program with fixed memory, for
-stations that have little of it and sometimes miss readings. At each tick, each rule is true, false
-or unknown.
+`tremor` is for remote volcano stations, which have little memory and sometimes miss readings. You
+write rules about recent sensor history, such as "tremor has been low for two minutes". It compiles
+them into a *monitor*, a small program with fixed memory that runs once for each *tick*, the time
+between readings. At each tick, the monitor says whether each rule is true, false or unknown.
 
-    stet build    # writes tmp/main
+## A first example
 
-    tmp/main compile examples/katla.rules                     # the program and its memory
-    tmp/main check examples/katla.rules examples/katla.csv    # those, then a check of them
-    tmp/main run examples/katla.rules examples/katla.csv      # each tick's verdicts, as CSV
-    tmp/main run --every 1h examples/katla.rules examples/katla.csv    # or each hour's
-    tmp/main compile --c examples/katla.rules                 # the program as C11, for a station
+examples/first.rules has two rules, for a station that reads its tremor once a minute:
 
-`check` compares the monitor with direct evaluation of the full history, at every tick. The exit
-code is 1 if that fails, and 2 for bad input or if a command's output is lost. A closed pipe, as
-with `| head`, ends it quietly with 141.
+    tick 1m
+    sensor tremor
+    rule quiet = tremor < 1 for 2m
+    rule high = tremor > 4.5
+
+examples/first.csv is a *series* of five readings, and the one at 03:02 is missing:
+
+    time,tremor
+    2027-01-07T03:00:00Z,0.4
+    2027-01-07T03:01:00Z,0.3
+    2027-01-07T03:02:00Z,
+    2027-01-07T03:03:00Z,0.5
+    2027-01-07T03:04:00Z,6.2
+
+From the top of this project, build the program and run the rules on the series:
+
+    stet build
+    tmp/main run examples/first.rules examples/first.csv
+
+The second command prints each rule's verdict at each tick:
+
+    time,quiet,high
+    2027-01-07T03:00:00Z,unknown,false
+    2027-01-07T03:01:00Z,true,false
+    2027-01-07T03:02:00Z,unknown,unknown
+    2027-01-07T03:03:00Z,unknown,false
+    2027-01-07T03:04:00Z,false,true
+
+`quiet` needs two low readings in a row. It's unknown at 03:00, since there's no earlier reading, and
+at 03:02 and 03:03, since the missing one could have been high. **A missing reading never counts as a
+quiet one.**
+
+That's proved of the monitor that `run` uses. It's also proved that this monitor gives the same
+verdicts as the rules would on every reading so far, and never holds more values than the compiler
+declared. The reading of the two files is only tested, and so is the C that's printed for a station.
+[What's proved](#whats-proved) and [What's only tested](#whats-only-tested) have the full lists.
+
+## Commands
+
+- `tmp/main run RULES SERIES` prints each tick's verdicts, as above. With `--every 1h`, it prints
+  [one row for each hour](#one-row-for-each-period).
+- `tmp/main compile RULES` prints the monitor's [update program](#the-update-program) and the memory
+  that it needs. With `--c`, it prints that program as C11, to build into a station.
+- `tmp/main check RULES SERIES` prints what `compile` does. Then it compares the monitor with direct
+  evaluation of the full history, at every tick.
+
+For a larger example, try them on examples/katla.rules and examples/katla.csv. On the first example,
+`check` ends with this report:
+
+    Checked against direct evaluation of 5 ticks
+          true      false    unknown  rule
+             1          1          3  quiet
+             1          3          1  high
+
+    Verdicts that differ: 0
+    Most values held: 5 of 5 declared
+    Passed.
+
+`Passed.` says that the monitor agreed with the full history, within its declared memory. **It's
+printed even if every verdict was unknown,** so look at the tallies too.
+
+The exit code is 1 if a check fails, and 2 for bad input or if a command's output is lost. A closed
+pipe, as with `| head`, ends a command quietly with 141.
 
 ## Rules
+
+A rules file gives the tick, then declares sensors and names conditions on them:
 
     tick 1m                           # the time between readings comes first
     sensor tremor                     # or several, with commas
     let high = tremor > 4.5           # names a condition
     let quiet_spell = tremor < 1 for 5m
     rule unrest = high for 10m once since quiet_spell    # names one, and reports it
+
+A condition takes one of these forms, in which x is a sensor, and p and q are conditions:
 
 | Condition | True when | Kept in |
 |-|-|-|
@@ -55,6 +116,8 @@ true from then on: a station that starts during unrest raises the alarm with no 
 
 ## Ranges and measures
 
+A *measure* is a mean or a change of a sensor's readings. These rules use both:
+
     tick 1m
     sensor tremor from 0 to 50 step 0.01, wind, tilt from -5 to 5 step 0.1
     rule surge = mean(tremor, 10m) > 2.5 * mean(tremor, 1h)
@@ -62,7 +125,8 @@ true from then on: a station that starts during unrest raises the alarm with no 
 
 A sensor may declare what it can read. The step is positive, both ends are multiples of it, and the
 first is below the second. A reading outside the range, such as a logger's -999, is missing for every
-rule, on a station too.
+rule, on a station too. **Without a range, a logger's -999 is a real reading,** and can count as
+quiet: `tremor < 1` is true of it.
 
 **A range must cover all that the instrument can really measure.** With the range above, a real
 tremor of 60 is thrown away, and `tremor > 4.5` is unknown just when it matters most. A measure takes
@@ -125,9 +189,10 @@ needs none.
 column and in the header. That goes for a real note of two lines too, since two ditto marks (`"`)
 look just the same, and would swallow a row. The message gives the line on which the row begins.
 
-`check` keeps the full history. For the example's rules on a year of 10-second readings, it takes
-about 2 seconds and 300 MB. A tick with no row takes about as long as any other, but an outage's
-length costs no memory.
+`run` and `check` both hold the whole series in memory. Only the monitor's memory is fixed. `check`
+also keeps the full history of verdicts. For the Katla example's rules on a year of 10-second
+readings, it takes about 2 seconds and 300 MB. A tick with no row takes about as long as any other,
+but an outage's length costs no memory.
 
 ## One row for each period
 
@@ -137,7 +202,7 @@ a day evenly. Any other exits with 2 before any output. `check` and `compile` do
 
 Periods follow the UTC clock from midnight, and each includes its start and excludes its end. Ticks
 needn't fall on a start. There's a row for every period from that of the series' first row to that of
-its last, and its time is the period's start. With `--every 30m`, the example gives:
+its last, and its time is the period's start. With `--every 30m`, the Katla example gives:
 
     time,unrest,onset,pulsing,alarm
     2027-01-07T03:00:00Z,unknown,true,unknown,false
@@ -157,7 +222,7 @@ only partly covers is never `false`, like the last above, where the series ends 
 
 ## The update program
 
-The first rules above compile to this:
+The file that's shown under [Rules](#rules) compiles to this:
 
     Update program, run once every 60s
       values  step
@@ -191,7 +256,7 @@ queue, whatever their lengths. The compiler doesn't look for every condition tha
 doesn't regroup `a and b and c` to match `c and b and a`, so name such a part with `let`. And
 `p for 1d of 1d` takes a queue, where `p for 1d` takes a timer.
 
-The rules with measures compile to this:
+The file under [Ranges and measures](#ranges-and-measures) compiles to this:
 
     Update program, run once every 60s
       values  step
@@ -294,30 +359,33 @@ src/inequality.stet. All of the proofs have these limits:
 
 ## What's only tested
 
-- **The tables** for `not`, `and`, `or` and the four comparisons, which the proofs share with the code.
-- **Reading text:** that a rule's text means what this page says, and that each line of a series
-  becomes a row with the right time and levels, and with none for a blank, `NA` or `NaN`. Random
-  rules and series are compared with a slow model. Others are cut at a random byte, or have stray
-  quotes, or names that are spelled in several ways.
-- **Ranges and rounding:** that a range's ends become the right floats, and that a reading goes to
-  the nearest step, at and beside ties, in ranges of any size.
-- **The limits:** that rules within them are accepted.
-- **Sharing:** that `a and b` is shared with `b and a`, and a condition with its opposite, that an
-  unused `let` is free, and that no queue is longer than it need be.
-- **The listing.** A reader that has only its text follows it as this page explains, on random rules.
-  Its verdicts and its count of values have to be the monitor's.
-- **The C,** which `check` doesn't run. On random rules, it has to give the proved monitor's verdicts
-  in two ways:
-  - In an interpreter, which needs no C compiler. It fails at any access outside a queue, a read of
-    what was never set, an integer that would wrap, or a constant that compilers could round
+- **The tables** for `not`, `and`, `or` and the four comparisons are tested directly, since the proofs
+  share them with the code.
+- **Reading the two files** is tested against a slow model, on random rules and series. A rule's text
+  has to mean what this page says. Each line of a series has to become a row with the right time and
+  levels, and with none for a blank, `NA` or `NaN`. Other tests cut a series at a random byte, give it
+  stray quotes, or spell a name in several ways.
+- **Ranges and rounding** are tested in ranges of any size. A range's ends have to become the right
+  floats, and a reading has to go to the nearest step, at and beside ties.
+- **The limits** have tests that rules within them are accepted.
+- **Sharing** has tests that `a and b` is shared with `b and a`, and a condition with its opposite.
+  Others show that an unused `let` is free, and that no queue is longer than it need be.
+- **The listing** of the update program is tested on random rules. A reader that has only its text
+  follows it as this page explains, and has to get the monitor's verdicts and its count of values.
+- **The C** isn't run by `check`. On random rules, it has to give the proved monitor's verdicts in two
+  ways:
+  - It's run in an interpreter, which needs no C compiler. That fails at any access outside a queue, a
+    read of what was never set, an integer that would wrap, or a constant that compilers could round
     differently. It also compares the struct's size with the declared bytes.
-  - Built by `cc`, if there is one: optimized, and again with a fence after each queue and traps for
-    undefined behavior. Some thresholds and ties are also tried with x87 arithmetic and with
+  - It's built by `cc`, if there is one: optimized, and again with a fence after each queue and traps
+    for undefined behavior. Some thresholds and ties are also tried with x87 arithmetic and with
     single-precision constants, and some measures near 2^63. No station's own compiler or processor
     is tried, but any C compiler checks that the struct fits in the declared bytes.
-- **The command line:** that its commands, files and options reach the proved code, and that the
-  program exits with the right codes.
-- **The wording** of messages, times and `check`'s report, and that report's tallies.
-- **The warnings' text,** against a slow model, and that it comes before any other output.
-- **That `check`'s comparison never crashes,** and that an outage's length costs it no memory.
-- **That a tick's work doesn't grow with a window's length,** on a year with windows of 180 days.
+- **The command line** has tests that its commands, files and options reach the proved code, and that
+  the program exits with the right codes.
+- **The wording** of messages, times and `check`'s report is only tested, as are that report's tallies.
+- **The warnings' text** is compared with a slow model's, and has to come before any other output.
+- **`check`'s comparison** has tests that it never crashes, and that an outage's length costs it no
+  memory.
+- **A tick's work** mustn't grow with a window's length, which is tried on a year of readings with
+  windows of 180 days.

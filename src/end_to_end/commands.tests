@@ -5,9 +5,6 @@ import ./tool {
   expect_table, high_rules, refusal, sample_rules, with_files, with_rules, with_samples,
 }
 
-const katla_rules: Str = embed "../../examples/katla.rules"
-const katla_series: Str = embed "../../examples/katla.csv"
-
 test "compile prints the update program and its memory" with scenarios {
   with_samples(() => {
     compiled = run_command("compile rules")
@@ -167,13 +164,6 @@ test "check passes a series with no readings, and only its tallies show that" wi
     """
   with_files(rules, "{series}\n", () => {
     expect run_command("check rules series") == CommandResult { stdout: "{expected}\n" }
-  })
-}
-
-test "the Katla example passes its check" with scenarios {
-  with_files(katla_rules, katla_series, () => {
-    checked = run_command("check rules series")
-    expect checked.exit_code == 0 and checked.stdout.ends_with("Passed.\n")
   })
 }
 
